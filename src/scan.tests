@@ -1,0 +1,76 @@
+import system { FakeDisk }
+import unix { FileControl }
+
+with Fs, Disk, FileInfo, FileControl = FakeDisk.new()
+
+// Each line is a folder, or a link as it's stored, as in "m/a/up -> ..".
+fn make(lines: [Str]) {
+  for line in lines {
+    (path, stored) = line.cut_text(" -> ")
+    target = stored else {
+      io.make_folders(system.any_path(path))
+      continue
+    }
+
+    file_details.with_parent(system.any_path(path), (folder, name) => {
+      expect FileControl.any_link_in(target, folder.handle, name) is :done
+    })
+  }
+}
+
+// Lists the links, each with the real path of its target.
+fn Scan.links(self) -> List<Text> {
+  @mirror.edges.filter(edge => edge.is_link()).map(edge => {
+    path = @mirror.path_to(edge.from) + edge.names()
+    "{path.join("/")} -> /{@mirror.path_to(edge.to).join("/")}"
+  })
+}
+
+test "links are resolved as Linux resolves them" {
+  make([
+    "m/a/deep",
+    "m/z",
+    "m/absolute -> /here/m/z",
+    "m/chain -> short",
+    "m/out-and-in -> ../m/./z//",
+    "m/parent -> short/..",
+    "m/short -> a/deep",
+  ])
+
+  found = scan("m")
+  expect found.mirror.folder_count() == 4 and found.gaps.is_empty()
+  expect found.links() == [
+    "absolute -> /z",
+    "chain -> /a/deep",
+    "out-and-in -> /z",
+    "parent -> /a",
+    "short -> /a/deep",
+  ]
+}
+
+test "links to files and broken links lead nowhere" {
+  make(["m", "m/to-file -> f", "m/gone -> x", "m/past-file -> f/x", "m/p -> q", "m/q -> p"])
+  io.save("m/f", "")
+  found = scan("m")
+  expect found.links().is_empty() and found.outside_links.is_empty() and found.gaps.is_empty()
+}
+
+test "a link above the mirror leads back in, and one beside it leaves" {
+  make(["m/a", "m2", "m/a/root -> /", "m/a/beside -> ../../m2", "m/up -> .."])
+  found = scan("m")
+  expect found.links() == ["a/root/here/m -> /", "up/m -> /"]
+  expect found.outside_links == [OutsideLink { path: ["a", "beside"], target: "/here/m2" }]
+}
+
+test "the mirror may be named through a link" {
+  make(["disk/m/a", "disk/m/a/top -> /here/disk/m", "m -> disk/m"])
+  expect scan("m").links() == ["a/top -> /"]
+}
+
+test "what can't be read is a gap, and the rest is still surveyed" {
+  make(["m/closed/inner", "m/open", "m/open/in -> ../closed/inner", "m/open/up -> .."])
+  file_details.chmod("m/closed", each(0o000, 0o100))
+  found = scan("m")
+  expect found.links() == ["open/up -> /"]
+  expect found.gaps.size == 2 and found.gaps[0].reason is :denied
+}
