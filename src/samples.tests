@@ -36,3 +36,50 @@ pub fn mirror_of(lines: [Str]) -> Mirror {
 
   mirror
 }
+
+// A small mirror for a test to generate. Numbers wrap around to a folder that exists.
+pub data Sketch { parents: Parents, links: Links }
+pub data SketchLink { from: u8, to: u8, requests: u8 }
+pub type Parents = List<u8> where it.size <= 9
+pub type Links = List<SketchLink> where it.size <= 24
+
+// Folder n is named dn, and link n is named ln.
+pub fn Sketch.mirror(self) -> Mirror {
+  var mirror = Mirror.new()
+  for at, parent in @parents { _ = mirror.add_folder(Int(parent) % (at + 1), "d{at + 1}") }
+  count = mirror.folder_count()
+  for at, link in @links {
+    from = Int(link.from) % count
+    mirror.add_link(Edge { from, name: "l{at}", to: Int(link.to) % count, kind: :link })
+  }
+
+  mirror
+}
+
+// The slow, plain way to tell whether a visitor can get from one folder to another in one step or
+// more, as `result[from][to]`.
+pub fn ways(mirror: Mirror, is_open: fn(Int) -> Bool) -> List<List<Bool>> {
+  count = mirror.folder_count()
+  var leads = List.filled(count, List.filled(count, false))
+  for at, edge in mirror.edges {
+    if is_open(at) { leads[edge.from][edge.to] = true }
+  }
+
+  for via in 0..count {
+    for from in 0..count {
+      for to in 0..count {
+        if leads[from][via] and leads[via][to] { leads[from][to] = true }
+      }
+    }
+  }
+
+  leads
+}
+
+pub fn goes_around(mirror: Mirror, edges: [Int]) -> Bool {
+  for at, edge in edges {
+    if mirror.edges[edge].to != mirror.edges[edges[(at + 1) % edges.size]].from { return false }
+  }
+
+  not edges.is_empty()
+}
