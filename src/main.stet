@@ -1,6 +1,7 @@
 // linktraps MIRROR
 import cli
 import io
+import ./regions { find_regions }
 import ./report { report }
 import ./scan { scan }
 
@@ -11,6 +12,7 @@ Options is cli.Cli { mirror as "MIRROR" }
 
 table Outcome | exit_code: u8 {
   no_loops    | 0
+  loops       | 1
   failed      | 2
   incomplete  | 3
 }
@@ -18,8 +20,15 @@ table Outcome | exit_code: u8 {
 fn run(options: Options) -> Outcome {
   found = scan(options.mirror.path())
   for gap in found.gaps { io.print_error("linktraps: not surveyed: {gap}") }
-  io.with_stdout(add => add(report(found)))
-  if found.gaps.is_empty() { :no_loops } else { :incomplete }
+  regions = find_regions(found.mirror)
+  io.with_stdout(add => add(report(found, regions)))
+  if not found.gaps.is_empty() {
+    :incomplete
+  } else if regions.is_empty() {
+    :no_loops
+  } else {
+    :loops
+  }
 }
 
 fn main() -> u8 {

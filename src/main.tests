@@ -1,12 +1,66 @@
 // These tests run the real main on a simulated machine.
-import server/scenarios { CommandResult, run_command }
+import file_details
+import system { Disk, Fs }
+import unix { FileControl, FileInfo }
+import server/scenarios { CommandResult, main_host, run_command }
 
-test "a mirror with no links, and a mirror that isn't there" with scenarios {
-  scenarios.run(main, autostart: false, files: [("m/a/f", "")], () => {
-    expect run_command("m") == CommandResult { stdout: "Surveyed 2 folders and 0 folder links.\n" }
+// Runs a scene on a machine with the mirror m, which has these links, each a path and its target.
+fn with_mirror(links: [(Str, Str)], scene: fn()) {
+  files: List<(Str, [u8])> = [("m/docs/index.html", ""), ("m/releases/v2/app.tar", "")]
+  scenarios.run(main, autostart: false, files: files, () => {
+    main_host().edit_disk(disk => {
+      with Fs, Disk, FileInfo, FileControl = edit disk {
+        for (path, target) in links {
+          file_details.make_symlink(system.any_path(target), system.any_path("m/{path}"))
+        }
+      }
+    })
+
+    scene()
+  })
+}
+
+const joint_loop = [
+  ("latest", "releases/v2"),
+  ("docs/download", "../releases"),
+  ("releases/v2/manual", "../../docs"),
+]
+
+test "a mirror with no loop, and a mirror that isn't there" with scenarios {
+  with_mirror([("latest", "releases/v2")], () => {
+    expect run_command("m")
+      == CommandResult { stdout: "Surveyed 4 folders and 1 folder link.\nThey make no loop.\n" }
     expect run_command("x")
       == CommandResult { exit_code: 2, stderr: "linktraps: \"x\": no such file or folder\n" }
-    expect run_command("m/a/f").exit_code == 2
+    expect run_command("m/docs/index.html").exit_code == 2
     expect run_command("--help").stdout.contains("usage")
+  })
+}
+
+test "a loop that two links make together" with scenarios {
+  stdout = """
+    Surveyed 4 folders and 3 folder links.
+    Found 1 region where a crawler can go around forever.
+
+    Region 1: 3 folders and 2 links
+      Endless path: /docs/download/v2/manual/download/v2/manual/...
+      It repeats:   download/v2/manual/
+
+    """
+  with_mirror(joint_loop, () => {
+    expect run_command("m") == CommandResult { exit_code: 1, stdout }
+  })
+}
+
+test "a mirror that's partly unreadable isn't called free of loops" with scenarios {
+  stdout = """
+    Surveyed 3 folders and 0 folder links.
+    INCOMPLETE: 1 place couldn't be read, so there may be loops that aren't shown.
+
+    """
+  stderr = "linktraps: not surveyed: \"m/docs\": access is denied\n"
+  with_mirror([("docs/up", "..")], () => {
+    main_host().edit_disk(disk => { disk.denied = ["m/docs"] })
+    expect run_command("m") == CommandResult { exit_code: 3, stdout, stderr }
   })
 }

@@ -18,7 +18,7 @@ pub data Scan {
   gaps: List<io.Error> = [],
 }
 
-data FolderLink { from: Size, name: Text, own_path: Text, target: Text }
+data FolderLink { from: Size, name: Text, path: Text, target: Text }
 
 // Fails only if the mirror's own folder can't be opened.
 pub fn scan(root: Path) -> Scan {
@@ -34,19 +34,21 @@ pub fn scan(root: Path) -> Scan {
         folder_at_depth.push(found.mirror.add_folder(parent, system.decode_file_name(entry.name)))
       }
       :found(:link) => {
-        own_path = "{real_root}/{system.decode_file_name(entry.relative_path)}"
-        led_to = folder_behind(own_path) catch e {
-          found.gaps.push(e)
+        path = system.decode_file_name(entry.relative_path)
+        led_to = folder_behind("{real_root}/{path}") catch e {
+          found.gaps.push(root_folder.error(path, e.reason))
           return :skip
         }
 
         if led_to is some(target) {
           from = folder_at_depth[entry.depth - 1]
           name = system.decode_file_name(entry.name)
-          links.push(FolderLink { from, name, own_path, target })
+          links.push(FolderLink { from, name, path, target })
         }
       }
-      :failed(reason) => found.gaps.push(file_trees.error_at(entry, reason))
+      :failed(reason) => {
+        found.gaps.push(root_folder.error(system.decode_file_name(entry.relative_path), reason))
+      }
       :found(_) | :leaving(..) => {}
     }
 
@@ -55,7 +57,7 @@ pub fn scan(root: Path) -> Scan {
 
   // A link may lead to a folder that the walk hadn't reached yet, so they're all added last.
   root_names = names_in(real_root)
-  for link in links { found.add_link(link, root_names) }
+  for link in links { found.add_link(link, root_folder, root_names) }
   found
 }
 
@@ -77,12 +79,12 @@ fn folder_behind(link_path: Str) -> Text? {
   if (try metadata).kind is :folder { io.real_path(path) } else { none }
 }
 
-fn Scan.add_link(edit self, link: FolderLink, root_names: [Text]) {
+fn Scan.add_link(edit self, link: FolderLink, root_folder: io.Folder, root_names: [Text]) {
   target_names = names_in(link.target)
   if names_below(root_names, target_names) is some(names) {
     to = @mirror.real_folder_at(names) else {
       // The walk didn't see that folder, as when it's new or its parent can't be listed.
-      @gaps.push(io.error(system.any_path(link.own_path), :changed))
+      @gaps.push(root_folder.error(link.path, :changed))
       return
     }
 
@@ -91,9 +93,7 @@ fn Scan.add_link(edit self, link: FolderLink, root_names: [Text]) {
     kind = EdgeKind.link_above(way_down)
     @mirror.add_link(Edge { from: link.from, name: link.name, to: top, kind })
   } else {
-    var path = @mirror.path_to(link.from)
-    path.push(link.name)
-    @outside_links.push(OutsideLink { path, target: link.target })
+    @outside_links.push(OutsideLink { path: names_in(link.path), target: link.target })
   }
 }
 
