@@ -1,0 +1,207 @@
+// The spec's promises about a list of exclusions, and a check that's proved to accept only lists
+// that keep them. The searches that it calls needn't be right, since it verifies what they find.
+import graph
+import ./maze { Maze }
+import ./mirror { Edge, Mirror, top }
+
+// Whether a crawler can cross these edges, one after another.
+pub spec fn is_walk(edges: [Edge], is_excluded: [Bool], walk: [Int]) -> Bool {
+  is_excluded.size == edges.size
+    and (every edge in walk { 0 <= edge < edges.size and not is_excluded[edge] })
+    and every i in 1..walk.size { edges[walk[i - 1]].to == edges[walk[i]].from }
+}
+
+pub spec fn is_loop(edges: [Edge], is_excluded: [Bool], walk: [Int]) -> Bool {
+  is_walk(edges, is_excluded, walk)
+    and walk.size > 0
+    and edges[walk[walk.size - 1]].to == edges[walk[0]].from
+}
+
+pub spec fn leads_to(edges: [Edge], is_excluded: [Bool], walk: [Int], folder: Int) -> Bool {
+  is_walk(edges, is_excluded, walk)
+    and if walk.size == 0 {
+      folder == top
+    } else {
+      edges[walk[0]].from == top and edges[walk[walk.size - 1]].to == folder
+    }
+}
+
+// A walk of any length, for the claims that say that one exists.
+pub spec data Walk { edges: [Int] }
+
+pub spec fn has_loop(edges: [Edge], is_excluded: [Bool]) -> Bool {
+  any walk: Walk { is_loop(edges, is_excluded, walk.edges) }
+}
+
+pub spec fn is_reachable(edges: [Edge], is_excluded: [Bool], folder: Int) -> Bool {
+  any walk: Walk { leads_to(edges, is_excluded, walk.edges, folder) }
+}
+
+pub spec fn keeps_promises(mirror: Mirror, is_excluded: [Bool]) -> Bool {
+  is_excluded.size == mirror.edges.size
+    and not has_loop(mirror.edges, is_excluded)
+    and (every folder in 0..=mirror.parent_edges.size {
+      is_reachable(mirror.edges, is_excluded, folder)
+    })
+    and every at in 0..is_excluded.size {
+      if is_excluded[at] {
+        mirror.edges[at].kind is not :subfolder
+          and has_loop(mirror.edges, is_excluded.with_item_at(at, false))
+      }
+    }
+}
+
+// `is_excluded` has a flag for each edge.
+pub fn check(mirror: Mirror, is_excluded: [Bool]) -> Bool {
+  require is_excluded.size == mirror.edges.size
+  claim if result { keeps_promises(mirror, is_excluded) }
+
+  excludes_only_links(mirror, is_excluded)
+    and leaves_no_loop(mirror, is_excluded)
+    and needs_each_exclusion(mirror, is_excluded)
+}
+
+fn excludes_only_links(mirror: Mirror, is_excluded: [Bool]) -> Bool {
+  require is_excluded.size == mirror.edges.size
+  claim if result {
+    every at, edge in mirror.edges {
+      if is_excluded[at] { edge.kind is not :subfolder }
+    }
+  }
+
+  claim if result {
+    every folder in 0..=mirror.parent_edges.size { is_reachable(mirror.edges, is_excluded, folder) }
+  }
+
+  for at, edge in mirror.edges {
+    if is_excluded[at] and not edge.is_link() { return false }
+  }
+
+  prove every folder in 0..=mirror.parent_edges.size {
+    is_reachable(mirror.edges, is_excluded, folder)
+  } by {
+    real_path_stays_open(mirror, is_excluded, folder)
+    prove leads_to(
+      mirror.edges,
+      is_excluded,
+      Walk { edges: real_walk(mirror, folder) }.edges,
+      folder,
+    )
+  }
+
+  true
+}
+
+spec fn real_walk(mirror: Mirror, folder: Int) -> [Int] {
+  decreases folder
+
+  if not 0 < folder <= mirror.parent_edges.size { return [] }
+  edge: Int = mirror.parent_edges[folder - 1]
+  real_walk(mirror, mirror.edges[edge].from) + [edge]
+}
+
+proof fn real_path_stays_open(mirror: Mirror, is_excluded: [Bool], folder: Int) {
+  require is_excluded.size == mirror.edges.size, 0 <= folder <= mirror.parent_edges.size
+  require every at, edge in mirror.edges {
+    if is_excluded[at] { edge.kind is not :subfolder }
+  }
+
+  claim leads_to(mirror.edges, is_excluded, real_walk(mirror, folder), folder)
+  decreases folder
+
+  if folder > 0 {
+    real_path_stays_open(mirror, is_excluded, mirror.edges[mirror.parent_edges[folder - 1]].from)
+  }
+}
+
+// If the folders can be given heights so that every open edge goes down, no walk comes back.
+fn leaves_no_loop(mirror: Mirror, is_excluded: [Bool]) -> Bool {
+  require is_excluded.size == mirror.edges.size
+  claim if result { not has_loop(mirror.edges, is_excluded) }
+
+  heights = find_heights(mirror, is_excluded) else return false
+  for at, edge in mirror.edges {
+    if not is_excluded[at] and heights[edge.from] <= heights[edge.to] { return false }
+  }
+
+  prove every walk: Walk { not is_loop(mirror.edges, is_excluded, walk.edges) } by {
+    if is_loop(mirror.edges, is_excluded, walk.edges) {
+      walks_go_down(mirror.edges, is_excluded, heights, walk.edges, walk.edges.size - 1)
+    }
+  }
+
+  true
+}
+
+fn find_heights(mirror: Mirror, is_excluded: [Bool]) -> List<Int>? {
+  var pairs = List<(Int, Int)>()
+  for at, edge in mirror.edges {
+    if not is_excluded[at] { pairs.push((edge.from, edge.to)) }
+  }
+
+  open = try graph.Graph.from_edges(mirror.folder_count(), pairs)
+  lowest_first = open.reverse_toposort() catch _ { return none }
+  var heights = List.filled(mirror.folder_count(), 0)
+  for height, folder in lowest_first { heights[Int(folder)] = height }
+  heights
+}
+
+proof fn walks_go_down(edges: [Edge], is_excluded: [Bool], heights: [Int], walk: [Int], step: Int) {
+  require is_walk(edges, is_excluded, walk), 0 <= step < walk.size
+  require every at, edge in edges {
+    if not is_excluded[at] {
+      edge.from < heights.size and edge.to < heights.size and heights[edge.from] > heights[edge.to]
+    }
+  }
+
+  claim heights[edges[walk[0]].from] > heights[edges[walk[step]].to]
+  decreases step
+
+  if step > 0 { walks_go_down(edges, is_excluded, heights, walk, step - 1) }
+}
+
+fn needs_each_exclusion(mirror: Mirror, is_excluded: [Bool]) -> Bool {
+  require is_excluded.size == mirror.edges.size
+  claim if result {
+    every at in 0..is_excluded.size {
+      if is_excluded[at] { has_loop(mirror.edges, is_excluded.with_item_at(at, false)) }
+    }
+  }
+
+  var maze = Maze.new(mirror)
+  for at, edge in mirror.edges {
+    if edge.is_link() and not is_excluded[at] { maze.open(at) }
+  }
+
+  for at in 0..is_excluded.size {
+    invariant every done in 0..at {
+      if is_excluded[done] {
+        has_loop(mirror.edges, is_excluded.with_item_at(done, false))
+      }
+    }
+
+    if not is_excluded[at] { continue }
+    walk = maze.loop_through(at) else return false
+    if not loops_once_restored(mirror.edges, is_excluded, at, walk) { return false }
+  }
+
+  true
+}
+
+fn loops_once_restored(edges: [Edge], is_excluded: [Bool], restored: Int, walk: [Int]) -> Bool {
+  require is_excluded.size == edges.size, 0 <= restored < edges.size
+  claim if result { has_loop(edges, is_excluded.with_item_at(restored, false)) }
+
+  if walk.is_empty() { return false }
+  if not walk.all(edge => 0 <= edge < edges.size and (edge == restored or not is_excluded[edge])) {
+    return false
+  }
+
+  for i in 1..walk.size {
+    if edges[walk[i - 1]].to != edges[walk[i]].from { return false }
+  }
+
+  if edges[walk[walk.size - 1]].to != edges[walk[0]].from { return false }
+  prove is_loop(edges, is_excluded.with_item_at(restored, false), Walk { edges: walk }.edges)
+  true
+}

@@ -1,0 +1,38 @@
+import ./samples { Sketch, mirror_of, ways }
+
+test "a list that leaves a loop, excludes a real folder or excludes too much is refused" {
+  mirror = mirror_of(["a", "b", "a/to-b -> /b", "b/to-a -> /a"])
+  expect check(mirror, [false, false, true, false]) and check(mirror, [false, false, false, true])
+  expect not check(mirror, [false, false, false, false])
+  expect not check(mirror, [false, false, true, true])
+  expect not check(mirror_of(["a/up -> /"]), [true, false])
+}
+
+fn loops(mirror: Mirror, is_open: fn(Int) -> Bool) -> Bool {
+  leads = ways(mirror, is_open)
+  for folder, row in leads {
+    if row[folder] { return true }
+  }
+
+  false
+}
+
+// The claim only says that a bad list is refused. This shows that no good one is.
+test "the check agrees with the spec's words, for every choice of the first links" (
+  sketch: Sketch,
+) {
+  mirror = Sketch { ..sketch, links: copy sketch.links.first_items(6) }.mirror()
+  for choice in 0..1 << mirror.link_count() {
+    var is_excluded = List.filled(sketch.parents.size, false)
+    for link in 0..mirror.link_count() { is_excluded.push(((choice >> link) & 1) == 1) }
+
+    var is_good = not loops(mirror, edge => not is_excluded[edge])
+    for restored, was_excluded in is_excluded {
+      if was_excluded and not loops(mirror, edge => edge == restored or not is_excluded[edge]) {
+        is_good = false
+      }
+    }
+
+    expect check(mirror, is_excluded) == is_good
+  }
+}
