@@ -1,9 +1,9 @@
 // linktraps MIRROR
 import cli
 import io
-import ./regions { find_regions }
 import ./report { report }
 import ./scan { scan }
+import ./survey { Survey }
 
 // Finds the folder links that let a crawler go around a mirror forever.
 data Options { mirror: cli.File }
@@ -17,18 +17,16 @@ table Outcome | exit_code: u8 {
   incomplete  | 3
 }
 
+fn outcome_of(survey: Survey) -> Outcome {
+  if not survey.scan.gaps.is_empty() { return :incomplete }
+  if survey.regions.is_empty() { :no_loops } else { :loops }
+}
+
 fn run(options: Options) -> Outcome {
-  found = scan(options.mirror.path())
-  for gap in found.gaps { io.print_error("linktraps: not surveyed: {gap}") }
-  regions = find_regions(found.mirror)
-  io.with_stdout(add => add(report(found, regions)))
-  if not found.gaps.is_empty() {
-    :incomplete
-  } else if regions.is_empty() {
-    :no_loops
-  } else {
-    :loops
-  }
+  survey = Survey.new(scan(options.mirror.path()))
+  for gap in survey.scan.gaps { io.print_error("linktraps: not surveyed: {gap}") }
+  io.with_stdout(add => add(report(survey)))
+  outcome_of(survey)
 }
 
 fn main() -> u8 {

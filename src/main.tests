@@ -41,10 +41,12 @@ test "a loop that two links make together" with scenarios {
   stdout = """
     Surveyed 4 folders and 3 folder links.
     Found 1 region where a crawler can go around forever.
+    Exclude 1 link to end every loop that was found.
 
     Region 1: 3 folders and 2 links
       Endless path: /docs/download/v2/manual/download/v2/manual/...
       It repeats:   download/v2/manual/
+      Exclude /releases/v2/manual/ -> /docs/
 
     """
   with_mirror(joint_loop, () => {

@@ -1,4 +1,4 @@
-import ./samples { Sketch, mirror_of, ways }
+import ./samples { Sketch, loops, mirror_of }
 
 test "a list that leaves a loop, excludes a real folder or excludes too much is refused" {
   mirror = mirror_of(["a", "b", "a/to-b -> /b", "b/to-a -> /a"])
@@ -6,15 +6,6 @@ test "a list that leaves a loop, excludes a real folder or excludes too much is 
   expect not check(mirror, [false, false, false, false])
   expect not check(mirror, [false, false, true, true])
   expect not check(mirror_of(["a/up -> /"]), [true, false])
-}
-
-fn loops(mirror: Mirror, is_open: fn(Int) -> Bool) -> Bool {
-  leads = ways(mirror, is_open)
-  for folder, row in leads {
-    if row[folder] { return true }
-  }
-
-  false
 }
 
 // The claim only says that a bad list is refused. This shows that no good one is.

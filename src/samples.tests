@@ -76,6 +76,15 @@ pub fn ways(mirror: Mirror, is_open: fn(Int) -> Bool) -> List<List<Bool>> {
   leads
 }
 
+pub fn loops(mirror: Mirror, is_open: fn(Int) -> Bool) -> Bool {
+  leads = ways(mirror, is_open)
+  for folder, row in leads {
+    if row[folder] { return true }
+  }
+
+  false
+}
+
 pub fn goes_around(mirror: Mirror, edges: [Int]) -> Bool {
   for at, edge in edges {
     if mirror.edges[edge].to != mirror.edges[edges[(at + 1) % edges.size]].from { return false }

@@ -1,0 +1,68 @@
+// Chooses the links to exclude, so that few requests are affected, and then so that few links are.
+// Finding the very best choice is NP-hard (it's a minimum feedback arc set).
+import ./maze { Maze }
+import ./mirror { Mirror }
+import ./promises
+import ./regions { Region }
+
+// `requests` says how many requests pass through each edge. Returns whether each is excluded.
+pub fn choose(mirror: Mirror, regions: [Region], requests: [Int]) -> List<Bool> {
+  require requests.size == mirror.edges.size
+  claim promises.keeps_promises(mirror, result)
+
+  is_excluded = propose(mirror, regions, requests)
+  if not promises.check(mirror, is_excluded) { panic("the exclusions failed their check") }
+  is_excluded
+}
+
+fn propose(mirror: Mirror, regions: [Region], requests: [Int]) -> List<Bool> {
+  // One request outweighs all the links together, so their number only settles ties.
+  costs = requests.map(count => i128(count) * (mirror.link_count() + 1) + 1)
+  var maze = Maze.new(mirror), is_excluded = List.filled(mirror.edges.size, false)
+  for region in regions {
+    // A link that loops by real folders alone has to go, however popular it is.
+    var candidates = List<Int>()
+    for link in region.links {
+      if maze.loop_through(link) is none { candidates.push(link) } else { is_excluded[link] = true }
+    }
+
+    candidates.sort_by(link => -costs[link])
+    for link in cheap_exclusions(edit maze, candidates, costs) { is_excluded[link] = true }
+  }
+
+  is_excluded
+}
+
+// The local-ratio method of Demetrescu and Finocchi. The links are opened one by one. Each loop
+// that appears charges all of its links what the poorest has left of its cost, and those that run
+// out are closed. So a link that many loops share is closed in place of many slightly cheaper ones.
+//
+// `links` are closed, and in order of falling cost. They're closed again afterward.
+fn cheap_exclusions(edit maze: Maze, links: [Int], costs: [i128]) -> List<Int> {
+  var funds = Map.of(links, link => (link, costs[link]))
+  for link in links {
+    maze.open(link)
+    while funds[link] > 0 and maze.loop_through(link) is some(edges) {
+      payers = edges.filter(edge => funds.has(edge))
+      charge = payers.map(payer => funds[payer]).min() else panic("the loop has `link` in it")
+      for payer in payers {
+        funds[payer] -= charge
+        if funds[payer] == 0 { maze.close(payer) }
+      }
+    }
+  }
+
+  // A link's loops may all have been broken elsewhere since it was closed, so each gets a second
+  // try.
+  var excluded = Set<Int>()
+  for link in links {
+    if funds[link] > 0 { continue }
+    if maze.loop_through(link) is none { maze.open(link) } else { excluded.add(link) }
+  }
+
+  for link in links {
+    if not excluded.has(link) { maze.close(link) }
+  }
+
+  excluded.keys()
+}
