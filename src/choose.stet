@@ -1,9 +1,13 @@
 // Chooses the links to exclude, so that few requests are affected, and then so that few links are.
-// Finding the very best choice is NP-hard (it's a minimum feedback arc set).
+// Finding the very best choice is NP-hard (it's a minimum feedback arc set), so that's only done
+// for small regions.
 import ./maze { Maze }
 import ./mirror { Mirror }
 import ./promises
 import ./regions { Region }
+
+// Trying every choice among this many links takes about a millisecond at worst.
+const max_exact_links = 12
 
 // `requests` says how many requests pass through each edge. Returns whether each is excluded.
 pub fn choose(mirror: Mirror, regions: [Region], requests: [Int]) -> List<Bool> {
@@ -27,7 +31,13 @@ fn propose(mirror: Mirror, regions: [Region], requests: [Int]) -> List<Bool> {
     }
 
     candidates.sort_by(link => -costs[link])
-    for link in cheap_exclusions(edit maze, candidates, costs) { is_excluded[link] = true }
+    var excluded = cheap_exclusions(edit maze, candidates, costs)
+    if candidates.size <= max_exact_links {
+      budget = total_cost(excluded, costs)
+      if cheapest_below(budget, edit maze, candidates, costs) is some(better) { excluded = better }
+    }
+
+    for link in excluded { is_excluded[link] = true }
   }
 
   is_excluded
@@ -66,3 +76,25 @@ fn cheap_exclusions(edit maze: Maze, links: [Int], costs: [i128]) -> List<Int> {
 
   excluded.keys()
 }
+
+// Returns the cheapest exclusions among `links` that leave no loop, if they cost less than
+// `budget`. `links` are closed, and are closed again afterward.
+fn cheapest_below(budget: i128, edit maze: Maze, links: [Int], costs: [i128]) -> List<Int>? {
+  if budget <= 0 { return none }
+  link = links.first() else return []
+
+  var if_kept: List<Int>? = none
+  if maze.loop_through(link) is none {
+    maze.open(link)
+    if_kept = cheapest_below(budget, edit maze, links[1..], costs)
+    maze.close(link)
+  }
+
+  to_beat = if if_kept is some(excluded) { total_cost(excluded, costs) } else { budget }
+  var others =
+    cheapest_below(to_beat - costs[link], edit maze, links[1..], costs) else return if_kept
+  others.push(link)
+  others
+}
+
+fn total_cost(links: [Int], costs: [i128]) -> i128 { links.sum(link => costs[link]) }

@@ -1,5 +1,6 @@
+import random
 import ./regions { find_regions }
-import ./samples { Sketch, loops, mirror_of }
+import ./samples { Sketch, SketchLink, loops, mirror_of }
 
 // Returns the paths of the excluded links. A link that isn't in `counts` has no requests.
 fn exclusions(lines: [Str], counts: [(Str, Int)] = []) -> List<Text> {
@@ -51,5 +52,63 @@ test "no visitor loses a link if hiding unused ones would do" (sketch: Sketch) {
   is_excluded = choose(mirror, find_regions(mirror), requests)
   if not loops(mirror, edge => requests[edge] > 0 or not mirror.edges[edge].is_link()) {
     for edge, count in requests { expect count == 0 or not is_excluded[edge] }
+  }
+}
+
+// Tries every set of links, and returns the least requests and then links that leave no loop.
+fn least_harm(mirror: Mirror, requests: [Int]) -> (Int, Int) {
+  first_link = mirror.parent_edges.size
+  var least = (Int.max_value(), 0)
+  for choice in 0..1 << mirror.link_count() {
+    is_excluded = List.filled_by(
+      mirror.edges.size,
+      edge => edge >= first_link and ((choice >> (edge - first_link)) & 1) == 1,
+    )
+    harm = harm_of(is_excluded, requests)
+    if harm < least and not loops(mirror, edge => not is_excluded[edge]) { least = harm }
+  }
+
+  least
+}
+
+fn harm_of(is_excluded: [Bool], requests: [Int]) -> (Int, Int) {
+  var lost = 0
+  for edge, count in requests {
+    if is_excluded[edge] { lost += count }
+  }
+
+  (lost, is_excluded.count(excluded => excluded))
+}
+
+// Generated sketches are mostly links that loop by themselves, so these are drawn to be tangled.
+fn tangle(seed: u64, link_count: Int) -> Sketch {
+  var rng = random.new(seed), links = List<SketchLink>()
+  for _ in 0..link_count {
+    from = rng.below(6)
+    to = (from + 1 + rng.below(5)) % 6
+    links.push(SketchLink { from: u8(from + 1), to: u8(to + 1), requests: u8(rng.below(6)) })
+  }
+
+  Sketch { parents: [0, 0, 0, 0, 0, u8(rng.below(6))], links }
+}
+
+// `cheap_exclusions` alone misses the best choice for six of these seeds, the first being 35.
+test "up to twelve links, no other choice does less harm" {
+  sketch = tangle(u64(each(0..120)), 12)
+  mirror = sketch.mirror()
+  is_excluded = choose(mirror, find_regions(mirror), sketch.requests())
+  expect harm_of(is_excluded, sketch.requests()) == least_harm(mirror, sketch.requests())
+}
+
+test "larger tangles get a choice that passes the check" (seed: u64) {
+  sketch = tangle(seed, 24)
+  mirror = sketch.mirror()
+  regions = find_regions(mirror)
+  is_excluded = choose(mirror, regions, sketch.requests())
+  expect not loops(mirror, edge => not is_excluded[edge])
+
+  // The report lists exclusions by region, so one outside them all would be left out.
+  for edge, excluded in is_excluded {
+    expect not excluded or regions.any(region => region.links.has(edge))
   }
 }
