@@ -11,3 +11,35 @@ pub fn spell(names: [Text]) -> Text {
 
 expect spell([]) == ""
 expect spell(["c++", "a b", "50%*$?#\n", "é"]) == "c++/a%20b/50%25%2A%24%3F%23%0A/%C3%A9/"
+
+pub data Address { names: List<Text>, ends_in_slash: Bool }
+
+// Reads an address from a log as a web server would. It drops the host and the query, decodes
+// escapes, and resolves `.`, `..` and doubled slashes. Returns none for what a server would refuse.
+pub fn parse(logged: [u8]) -> Address? {
+  target = logged.cut('?').0.cut('#').0
+  path = try (try without_host(target)).percent_decode()
+  var address = Address { names: [], ends_in_slash: true }
+  for part in path.split('/') {
+    address.ends_in_slash = part == "".bytes or part == ".".bytes or part == "..".bytes
+    if part == "..".bytes {
+      _ = try address.names.pop()
+    } else if not address.ends_in_slash {
+      address.names.push(system.decode_file_name(part))
+    }
+  }
+
+  address
+}
+
+fn without_host(target: [u8]) -> [u8]? {
+  if target.starts_with("/") { return target }
+  rest = try (target.strip_prefix("http://") else target.strip_prefix("https://"))
+  rest[rest.find_or_end('/')..]
+}
+
+// One spelling for all the ways to write the same address.
+pub fn Address.text(self) -> Text {
+  path = spell(@names)
+  if @ends_in_slash { "/{path}" } else { "/{path.trim_suffix("/")}" }
+}
