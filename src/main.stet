@@ -1,14 +1,31 @@
-// linktraps MIRROR
+// linktraps MIRROR [--counts FILE] [--base ADDRESS] [--top N]
 import cli
 import io
-import ./report { report }
+import system
+import ./address
+import ./mirror { Mirror }
+import ./report { Style, report }
 import ./scan { scan }
 import ./survey { Survey }
+import ./traffic { BadLine, Traffic }
 
-// Finds the folder links that let a crawler go around a mirror forever.
-data Options { mirror: cli.File }
+// Finds the folder links that let a crawler go around a mirror forever, and picks a few to hide.
+// Exits with 0 if there's no loop, 1 if there is, 2 on an error, and 3 if some of it was
+// unreadable.
+data Options {
+  mirror: cli.File,         // the folder that's served
+  counts: cli.FileOrDash?,  // lines of a count and an address, as `uniq -c` prints them
+  base: Text = "/",         // the address at which MIRROR is served
+  top: Size = 5,            // how many addresses to show for each exclusion
+}
 
-Options is cli.Cli { mirror as "MIRROR" }
+Options is cli.Cli { mirror as "MIRROR", base as "--base ADDRESS" }
+
+data BadCounts { line_number: Int, problem: BadLine }
+
+BadCounts is Shown {
+  fn text(self) -> LogLine { "line {@line_number} of the counts: {@problem.message}" }
+}
 
 table Outcome | exit_code: u8 {
   no_loops    | 0
@@ -22,15 +39,41 @@ fn outcome_of(survey: Survey) -> Outcome {
   if survey.regions.is_empty() { :no_loops } else { :loops }
 }
 
-fn run(options: Options) -> Outcome {
-  survey = Survey.new(scan(options.mirror.path()))
+fn read_counts(take reader: io.Reader, mirror: Mirror, edit traffic: Traffic) {
+  var line_number = 0
+  reader.each_line(line => {
+    line_number += 1
+    traffic.add_line(mirror, line) catch problem { fail BadCounts { line_number, problem } }
+  })
+}
+
+fn run(options: Options, take base: List<Text>) -> Outcome {
+  // The counts are opened first, so that a mistyped name doesn't waste a long scan.
+  counts: io.Reader? = if options.counts is some(file) {
+    io.reader_or_stdin(file.path())
+  } else {
+    none
+  }
+
+  found = scan(options.mirror.path())
+  var traffic = Traffic.new(base)
+  if take counts is some(reader) { read_counts(reader, found.mirror, edit traffic) }
+
+  survey = Survey.new(found, traffic)
   for gap in survey.scan.gaps { io.print_error("linktraps: not surveyed: {gap}") }
-  io.with_stdout(add => add(report(survey)))
+  style = Style { has_counts: options.counts is not none, max_addresses: options.top }
+  io.with_stdout(add => add(report(survey, style)))
   outcome_of(survey)
 }
 
 fn main() -> u8 {
   options = cli.read<Options>("linktraps") catch e { return cli.report(e) }
-  outcome = run(options) catch e { return io.report(Outcome.failed.exit_code, "linktraps: {e}") }
+  base = address.parse(system.raw_name_bytes(options.base))
+    else return cli.report(cli.invalid("linktraps", "--base has to be an address, such as /pub/"))
+
+  outcome = run(options, base.names) catch e {
+    return io.report(Outcome.failed.exit_code, "linktraps: {e}")
+  }
+
   outcome.exit_code
 }

@@ -66,3 +66,50 @@ test "a mirror that's partly unreadable isn't called free of loops" with scenari
     expect run_command("m") == CommandResult { exit_code: 3, stdout, stderr }
   })
 }
+
+test "counts spare the popular link, and show what the other's exclusion affects" with scenarios {
+  input = """
+       9000 /pub/latest/manual/index.html
+       1200 /pub/docs/download/v2/app.tar
+         30 /pub/docs/download/
+          4 /pub/docs/download/v2/
+          7 /favicon.ico
+    """
+  stdout = """
+    Surveyed 4 folders and 4 folder links.
+    Found 1 region where a crawler can go around forever.
+    Exclude 2 links to end every loop that was found.
+    Requests affected: 1,234 of 10,241.
+    Requests that aren't for an address under /pub/: 7.
+
+    Region 1: 3 folders and 3 links
+      Endless path: /pub/docs/download/v2/manual/download/v2/manual/...
+      It repeats:   download/v2/manual/
+      Exclude /pub/docs/download/ -> /pub/releases/
+        It affects 1,234 requests for 3 addresses.
+          1,200  /pub/docs/download/v2/app.tar
+             30  /pub/docs/download/
+      Exclude /pub/docs/en/ -> /pub/docs/
+        It affects no requests.
+
+    Not surveyed, because they lead out of the mirror:
+      /pub/scratch/ -> /tmp
+
+    """
+  with_mirror(joint_loop + [("docs/en", "."), ("scratch", "/tmp")], () => {
+    expect run_command("m --counts - --base /pub --top 2", input: input)
+      == CommandResult { exit_code: 1, stdout }
+  })
+}
+
+test "bad counts and options give no report" with scenarios {
+  stderr = "linktraps: line 2 of the counts: expected a count and then an address, as in \"12 /latest/app.tar\"\n"
+  with_mirror(joint_loop, () => {
+    expect run_command("m --counts -", input: "1 /a\n/b 2\n")
+      == CommandResult { exit_code: 2, stderr }
+    for arguments in ["m --counts x", "m --counts m", "m --base pub", "m --top -1", ""] {
+      refused = run_command(arguments)
+      expect refused.exit_code == 2 and refused.stdout == "" and refused.stderr != ""
+    }
+  })
+}

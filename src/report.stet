@@ -3,10 +3,28 @@ import printf
 import ./address
 import ./regions { Region }
 import ./survey { Survey }
+import ./traffic { Usage }
 
-pub fn report(survey: Survey) -> Text {
+pub data Style {
+  has_counts: Bool,
+  max_addresses: Size,  // for each exclusion
+}
+
+pub fn report(survey: Survey, style: Style) -> Text {
+  usage_by_link = survey.traffic.usage(survey.is_excluded)
   var out = summary(survey)
-  for at, region in survey.regions { out.add(region_section(survey, at + 1, region)) }
+  if style.has_counts { out.add(traffic_summary(survey)) }
+  for at, region in survey.regions {
+    out.add(region_heading(survey, at + 1, region))
+    for link in region.links {
+      if not survey.is_excluded[link] { continue }
+      out.add(exclusion_line(survey, link))
+      if style.has_counts {
+        out.add(usage_lines(usage_by_link.get(link) else Usage {}, style.max_addresses))
+      }
+    }
+  }
+
   out + outside_section(survey)
 }
 
@@ -31,30 +49,51 @@ fn summary(survey: Survey) -> Text {
   out
 }
 
-fn region_section(survey: Survey, number: Int, region: Region) -> Text {
-  mirror = survey.scan.mirror
-  folders = region.folder_count.with_noun("folder", "folders")
-  links = region.links.size.with_noun("link", "links")
-  start = address.spell(mirror.path_to(mirror.edges[region.example[0]].from))
-  lap = address.spell(region.example.flat_map(edge => mirror.edges[edge].names()))
-  var out = "\nRegion {number}: {folders} and {links}\n"
-  out.add("  Endless path: /{start}{lap}{lap}...\n")
-  out.add("  It repeats:   {lap}\n")
-  for link in region.links {
-    if survey.is_excluded[link] { out.add(exclusion_section(survey, link)) }
+fn traffic_summary(survey: Survey) -> Text {
+  affected = survey.traffic.affected(survey.is_excluded).with_commas()
+  var out = "Requests affected: {affected} of {survey.traffic.total.with_commas()}.\n"
+  if survey.traffic.elsewhere > 0 {
+    elsewhere = survey.traffic.elsewhere.with_commas()
+    out.add("Requests that aren't for an address under {survey.address_of([])}: {elsewhere}.\n")
   }
 
   out
 }
 
-fn exclusion_section(survey: Survey, link: Int) -> Text {
+fn region_heading(survey: Survey, number: Int, region: Region) -> Text {
+  mirror = survey.scan.mirror
+  folders = region.folder_count.with_noun("folder", "folders")
+  links = region.links.size.with_noun("link", "links")
+  start = survey.address_of(mirror.path_to(mirror.edges[region.example[0]].from))
+  lap = address.spell(region.example.flat_map(edge => mirror.edges[edge].names()))
+  var out = "\nRegion {number}: {folders} and {links}\n"
+  out.add("  Endless path: {start}{lap}{lap}...\n")
+  out.add("  It repeats:   {lap}\n")
+  out
+}
+
+fn exclusion_line(survey: Survey, link: Int) -> Text {
   mirror = survey.scan.mirror
   target = match mirror.edges[link].kind {
     :link_above(_) => "a folder above the mirror"
-    :link | :subfolder => "/{address.spell(mirror.path_to(mirror.edges[link].to))}"
+    :link | :subfolder => survey.address_of(mirror.path_to(mirror.edges[link].to))
   }
 
-  "  Exclude /{address.spell(mirror.path_of(link))} -> {target}\n"
+  "  Exclude {survey.address_of(mirror.path_of(link))} -> {target}\n"
+}
+
+fn usage_lines(usage: Usage, max_addresses: Size) -> Text {
+  if usage.count == 0 { return "    It affects no requests.\n" }
+
+  requests = usage.count.with_noun("request", "requests")
+  addresses = usage.addresses.size.with_noun("address", "addresses")
+  var out = "    It affects {requests} for {addresses}.\n"
+  width = usage.addresses[0].count.with_commas().size
+  for row in usage.addresses.first_items(max_addresses) {
+    out.add("      {row.count.with_commas().pad_start(width)}  {row.address}\n")
+  }
+
+  out
 }
 
 fn outside_section(survey: Survey) -> Text {
@@ -62,7 +101,7 @@ fn outside_section(survey: Survey) -> Text {
 
   var out = "\nNot surveyed, because they lead out of the mirror:\n"
   for link in survey.scan.outside_links {
-    out.add("  /{address.spell(link.path)} -> {printf.replace_control_chars(link.target)}\n")
+    out.add("  {survey.address_of(link.path)} -> {printf.replace_control_chars(link.target)}\n")
   }
 
   out

@@ -18,7 +18,7 @@ pub data Usage {
 data Visits { count: Int, links: List<Int> }
 
 pub type Traffic {
-  base: List<Text>,  // the address at which the mirror's top is served
+  pub readonly base: List<Text>,  // the address at which the mirror's top is served
   pub readonly total: Int = 0,  // every other count is part of this one, so none overflows
   pub readonly elsewhere: Int = 0,  // requests that aren't for an address at or below `base`
   by_address: Map<Text, Visits> = Map(),  // only the addresses that pass through a link
