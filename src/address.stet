@@ -1,12 +1,18 @@
 // The addresses by which visitors ask for the mirror's folders.
 import system
 
-// What a URL's path may hold unescaped, apart from `*` and `$`, which are wildcards in robots.txt.
-const plain_bytes = ascii_set_where(c => c.is_letter() or c.is_digit() or "-._~!&'()+,;=:@".has(c))
+// What Apache leaves unescaped in a listing, apart from `*` and `$`, which are wildcards in
+// robots.txt.
+const plain_bytes = ascii_set_where(c => c.is_letter() or c.is_digit() or "-._~!&'()+,=:@".has(c))
 
 // Returns a path such as "a/b%20c/". It's printable ASCII, whatever bytes the names have.
 pub fn spell(names: [Text]) -> Text {
   names.map(name => "{system.raw_name_bytes(name).percent_encode(plain_bytes)}/").join("")
+}
+
+// The same, with all punctuation escaped but `-._~`, as nginx lists it.
+pub fn spell_escaped(names: [Text]) -> Text {
+  names.map(name => "{system.raw_name_bytes(name).percent_encode()}/").join("")
 }
 
 expect spell([]) == ""

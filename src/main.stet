@@ -1,10 +1,11 @@
-// linktraps MIRROR [--counts FILE] [--base ADDRESS] [--top N]
+// linktraps MIRROR [--counts FILE] [--base ADDRESS] [--top N] [--robots]
 import cli
 import io
 import system
 import ./address
 import ./mirror { Mirror }
 import ./report { Style, report }
+import ./robots { robots_txt }
 import ./scan { scan }
 import ./survey { Survey }
 import ./traffic { BadLine, Traffic }
@@ -17,6 +18,7 @@ data Options {
   counts: cli.FileOrDash?,  // lines of a count and an address, as `uniq -c` prints them
   base: Text = "/",         // the address at which MIRROR is served
   top: Size = 5,            // how many addresses to show for each exclusion
+  robots: Bool,             // print rules for robots.txt in place of the report
 }
 
 Options is cli.Cli { mirror as "MIRROR", base as "--base ADDRESS" }
@@ -62,7 +64,8 @@ fn run(options: Options, take base: List<Text>) -> Outcome {
   survey = Survey.new(found, traffic)
   for gap in survey.scan.gaps { io.print_error("linktraps: not surveyed: {gap}") }
   style = Style { has_counts: options.counts is not none, max_addresses: options.top }
-  io.with_stdout(add => add(report(survey, style)))
+  output = if options.robots { robots_txt(survey) } else { report(survey, style) }
+  io.with_stdout(add => add(output))
   outcome_of(survey)
 }
 

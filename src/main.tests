@@ -113,3 +113,17 @@ test "bad counts and options give no report" with scenarios {
     }
   })
 }
+
+test "--robots hides the link under each of its addresses" with scenarios {
+  stdout = """
+    # Links that lead out of the mirror weren't surveyed.
+    User-agent: *
+    Disallow: /releases/v2/manual/
+    Disallow: /docs/download/v2/manual/
+    Disallow: /latest/manual/
+
+    """
+  with_mirror(joint_loop + [("scratch", "/tmp")], () => {
+    expect run_command("m --robots") == CommandResult { exit_code: 1, stdout }
+  })
+}

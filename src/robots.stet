@@ -1,0 +1,81 @@
+// The exclusions as rules for robots.txt.
+//
+// A rule hides an address, and not a link. With latest -> v2, hiding /v2/manual/ leaves the same
+// link open as /latest/manual/. So each link gets a rule for every address that still leads to it.
+import ./address
+import ./mirror { top }
+import ./survey { Survey }
+
+// RFC 9309 lets a crawler ignore the rest, which would leave loops open. It also bounds the work,
+// since a few dozen links can give a folder billions of addresses.
+const max_bytes = 500 * 1024
+
+pub data TooManyRules {}
+
+TooManyRules is Shown {
+  fn text(self) -> LogLine {
+    "the rules would pass the 500 KiB of robots.txt that crawlers read: run without --robots for the list of links"
+  }
+}
+
+pub fn robots_txt(survey: Survey) -> Text {
+  mirror = survey.scan.mirror
+  var ways_in = List.filled(mirror.folder_count(), List<Int>())
+  for at, edge in mirror.edges {
+    if not survey.is_excluded[at] { ways_in[edge.to].push(at) }
+  }
+
+  var out = caveats(survey) + "User-agent: *\n"
+  for link, is_excluded in survey.is_excluded {
+    if is_excluded { add_rules(edit out, survey, ways_in, link) }
+  }
+
+  if survey.regions.is_empty() { out.add("Disallow:\n") }
+  out
+}
+
+fn caveats(survey: Survey) -> Text {
+  var out = ""
+  if not survey.scan.gaps.is_empty() {
+    out.add("# Incomplete: part of the mirror couldn't be read.\n")
+  }
+
+  if not survey.scan.outside_links.is_empty() {
+    out.add("# Links that lead out of the mirror weren't surveyed.\n")
+  }
+
+  out
+}
+
+// An edge of an address, and how many of the ways to its folder have been tried.
+data Branch { edge: Int, tried: Size = 0 }
+
+// Walks back from the link in every way. The open edges have no loop, so each way ends at the top.
+fn add_rules(edit out: Text, survey: Survey, ways_in: [List<Int>], link: Int) {
+  edges = survey.scan.mirror.edges
+  var trail: List<Branch> = [Branch { edge: link }]
+  while trail.last() is some(branch) {
+    folder = edges[branch.edge].from
+    if folder == top {
+      var names = copy survey.traffic.base
+      for step in reverse trail { names.push(edges[step.edge].name) }
+      add_rule(edit out, names)
+    }
+
+    if ways_in[folder].get(branch.tried) is some(edge) {
+      trail[trail.size - 1].tried += 1
+      trail.push(Branch { edge })
+    } else {
+      _ = trail.pop()
+    }
+  }
+}
+
+// Some servers list c++ as c%2B%2B, and crawlers needn't treat the two as the same.
+fn add_rule(edit out: Text, names: [Text]) {
+  plain = address.spell(names)
+  escaped = address.spell_escaped(names)
+  out.add("Disallow: /{plain}\n")
+  if escaped != plain { out.add("Disallow: /{escaped}\n") }
+  if out.size > max_bytes { fail TooManyRules {} }
+}
