@@ -27,3 +27,34 @@ expect_text out "/elsewhere/ -> $(pwd -P)/other"
 
 expect_exit 2 "$PROGRAM" missing
 expect_text err 'no such file or folder'
+
+# Nothing here leads to a folder, and the pipe mustn't be opened.
+mkdir odd
+mkfifo odd/pipe
+ln -s pipe odd/to-pipe
+ln -s itself odd/itself
+ln -s "$(printf '%0300d' 0)" odd/too-long
+expect_exit 0 "$PROGRAM" odd
+expect_text out 'They make no loop.'
+
+# Linux can't be asked about a link whose path is over 4,095 bytes, and the survey has to say so.
+python3 -c '
+import os
+for name in ["deep"] + ["d" * 200] * 25:
+    os.mkdir(name)
+    os.chdir(name)
+os.symlink("..", "up")'
+expect_exit 3 "$PROGRAM" deep
+expect_text out 'INCOMPLETE: 1 place'
+expect_text err 'not surveyed: "deep/ddd'
+rm -r deep
+
+# The mirror is only read.
+ln -s .. m/a/up
+ls -lRA --full-time m > before
+expect_exit 1 "$PROGRAM" m/
+ls -lRA --full-time m | diff before -
+
+code=0
+"$PROGRAM" m > /dev/full 2> err || code=$?
+[ "$code" = 2 ] || { echo "lost output gave exit code $code"; exit 1; }
