@@ -81,17 +81,12 @@ fn excludes_only_links(mirror: Mirror, is_excluded: [Bool]) -> Bool {
     is_reachable(mirror.edges, is_excluded, folder)
   } by {
     real_path_stays_open(mirror, is_excluded, folder)
-    prove leads_to(
-      mirror.edges,
-      is_excluded,
-      Walk { edges: real_walk(mirror, folder) }.edges,
-      folder,
-    )
   }
 
   true
 }
 
+// The way from the top to a folder by real subfolders, which no exclusion of links can block.
 spec fn real_walk(mirror: Mirror, folder: Int) -> [Int] {
   decreases folder
 
@@ -174,12 +169,6 @@ fn needs_each_exclusion(mirror: Mirror, is_excluded: [Bool]) -> Bool {
   }
 
   for at in 0..is_excluded.size {
-    invariant every done in 0..at {
-      if is_excluded[done] {
-        has_loop(mirror.edges, is_excluded.with_item_at(done, false))
-      }
-    }
-
     if not is_excluded[at] { continue }
     walk = maze.loop_through(at) else return false
     if not loops_once_restored(mirror.edges, is_excluded, at, walk) { return false }
