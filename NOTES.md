@@ -17,3 +17,23 @@
 5. Every region with a loop is shown, with an endless path that really works.
 6. The requests shown for an exclusion are exactly those that pass through that link.
 7. The survey changes nothing, and never calls a mirror free of loops if it couldn't read all of it.
+
+## Other rules that a user would notice
+- The choice aims for the least sum of the excluded links' requests, in which a request through two
+  of them counts twice. The summary's "Requests affected" counts it once.
+- A link to its own folder or to one above it is always excluded, however popular.
+- Without counts, the aim is the fewest links. The same mirror and counts give the same choice.
+- A link leads where Linux finally resolves it. Links to files, broken links and links that only
+  point at each other are ignored. A path is called endless though Linux gives up after 40 links.
+- Mount points are entered. Folders are told apart by real path, so a bind mount is its own folder.
+- A link that can't be resolved for lack of permission, or whose own path is over 4,095 bytes, makes
+  the survey incomplete. Each such place is named on standard error.
+- Addresses are printed percent-encoded. In the counts, the host and query are dropped, escapes are
+  decoded, `.` and `..` are resolved, and equal addresses are added up.
+- A request counts once for each link that it crosses, even if it went around a loop or its file is
+  gone.
+- In the counts, blank lines and lines that begin with `#` are skipped. A line that doesn't begin
+  with a count is an error, and so is a total over 2^63 - 1. An address that's malformed or outside
+  `--base` is tallied in the summary, and doesn't affect the choice.
+- `--robots` gives a name with punctuation in two spellings, such as `c++` and `c%2B%2B`. It fails,
+  and prints no rules, if they'd pass the 500 KiB that RFC 9309 has crawlers read.
