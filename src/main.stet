@@ -70,6 +70,15 @@ fn run(options: Options, take base: List<Text>) -> Outcome {
 }
 
 fn main() -> u8 {
+  // A script can trust exit codes 0 and 1 to mean that the whole mirror was read.
+  claim if result <= 1 {
+    every scan(_) returned found { found.gaps.is_empty() }
+  }
+
+  claim if result == 3 {
+    any scan(_) returned found { not found.gaps.is_empty() }
+  }
+
   options = cli.read<Options>("linktraps") catch e { return cli.report(e) }
   base = address.parse(system.raw_name_bytes(options.base))
     else return cli.report(cli.invalid("linktraps", "--base has to be an address, such as /pub/"))

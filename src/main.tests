@@ -60,10 +60,39 @@ test "a mirror that's partly unreadable isn't called free of loops" with scenari
     INCOMPLETE: 1 place couldn't be read, so there may be loops that aren't shown.
 
     """
+  rules = "# Incomplete: part of the mirror couldn't be read.\nUser-agent: *\nDisallow:\n"
   stderr = "linktraps: not surveyed: \"m/docs\": access is denied\n"
   with_mirror([("docs/up", "..")], () => {
     main_host().edit_disk(disk => { disk.denied = ["m/docs"] })
     expect run_command("m") == CommandResult { exit_code: 3, stdout, stderr }
+    expect run_command("m --robots") == CommandResult { exit_code: 3, stdout: rules, stderr }
+  })
+}
+
+test "a loop that was found doesn't hide that the survey is incomplete" with scenarios {
+  report = """
+    Surveyed 3 folders and 1 folder link.
+    INCOMPLETE: 1 place couldn't be read, so there may be loops that aren't shown.
+    Found 1 region where a crawler can go around forever.
+    Exclude 1 link to end every loop that was found.
+
+    Region 1: 2 folders and 1 link
+      Endless path: /releases/v2/all/v2/all/v2/...
+      It repeats:   all/v2/
+      Exclude /releases/v2/all/ -> /releases/
+
+    """
+  rules = """
+    # Incomplete: part of the mirror couldn't be read.
+    User-agent: *
+    Disallow: /releases/v2/all/
+
+    """
+  stderr = "linktraps: not surveyed: \"m/docs\": access is denied\n"
+  with_mirror([("docs/up", ".."), ("releases/v2/all", "..")], () => {
+    main_host().edit_disk(disk => { disk.denied = ["m/docs"] })
+    expect run_command("m") == CommandResult { exit_code: 3, stdout: report, stderr }
+    expect run_command("m --robots") == CommandResult { exit_code: 3, stdout: rules, stderr }
   })
 }
 

@@ -47,6 +47,12 @@ os.symlink("..", "up")'
 expect_exit 3 "$PROGRAM" deep
 expect_text out 'INCOMPLETE: 1 place'
 expect_text err 'not surveyed: "deep/ddd'
+
+# A loop in the part that was read doesn't make the survey complete.
+ln -s . deep/self
+expect_exit 3 "$PROGRAM" deep
+expect_text out 'INCOMPLETE: 1 place'
+expect_text out 'Exclude /self/ -> /'
 rm -r deep
 
 # The mirror is only read.
