@@ -19,6 +19,9 @@ TooManyRules is Shown {
 }
 
 pub fn robots_txt(survey: Survey) -> Text {
+  // The number is RFC 9309's, and is written out so that a slip in `max_bytes` can't change it.
+  claim if succeeds { result.size <= 512_000 }
+
   mirror = survey.scan.mirror
   var ways_in = List.filled(mirror.folder_count(), List<Int>())
   for at, edge in mirror.edges {
@@ -30,7 +33,7 @@ pub fn robots_txt(survey: Survey) -> Text {
     if is_excluded { add_rules(edit out, survey, ways_in, link) }
   }
 
-  if survey.regions.is_empty() { out.add("Disallow:\n") }
+  if survey.regions.is_empty() { add_line(edit out, "Disallow:") }
   out
 }
 
@@ -75,7 +78,11 @@ fn add_rules(edit out: Text, survey: Survey, ways_in: [List<Int>], link: Int) {
 fn add_rule(edit out: Text, names: [Text]) {
   plain = address.spell(names)
   escaped = address.spell_escaped(names)
-  out.add("Disallow: /{plain}\n")
-  if escaped != plain { out.add("Disallow: /{escaped}\n") }
+  add_line(edit out, "Disallow: /{plain}")
+  if escaped != plain { add_line(edit out, "Disallow: /{escaped}") }
+}
+
+fn add_line(edit out: Text, line: Str) {
+  out.add("{line}\n")
   if out.size > max_bytes { fail TooManyRules {} }
 }

@@ -23,6 +23,12 @@ test "with no loop, everything is allowed" {
   expect robots_txt(survey_of(mirror_of(["latest -> /v2"]))) == "User-agent: *\nDisallow:\n"
 }
 
+test "the rules may fill the 500 KiB that crawlers read, and not a byte more" {
+  name = "n".repeat(512_000 - "User-agent: *\nDisallow: //\n".size)
+  expect robots_txt(survey_of(mirror_of(["{name} -> /"]))).size == 512_000
+  expect robots_txt(survey_of(mirror_of(["{name}n -> /"]))) fails TooManyRules {}
+}
+
 test "a link with 2^70 addresses is refused" {
   var lines: List<Text> = ["70/self -> /70"]
   for n in 0..70 {

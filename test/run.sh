@@ -64,3 +64,16 @@ ls -lRA --full-time m | diff before -
 code=0
 "$PROGRAM" m > /dev/full 2> err || code=$?
 [ "$code" = 2 ] || { echo "lost output gave exit code $code"; exit 1; }
+
+# Two links at each of 13 levels give the last folder 16,383 addresses, which take 640 KiB of rules.
+mkdir -p wide/0
+for level in $(seq 13); do
+  mkdir "wide/$level"
+  ln -s "../$level" "wide/$((level - 1))/l"
+  ln -s "../$level" "wide/$((level - 1))/r"
+done
+ln -s . wide/13/s
+expect_exit 2 "$PROGRAM" wide --robots
+expect_text err 'the rules would pass the 500 KiB'
+[ ! -s out ] || { echo "some of the rules were printed"; exit 1; }
+expect_exit 1 "$PROGRAM" wide
