@@ -22,10 +22,10 @@ def has_loop(edges):
     return False
 
 
-def make_tree(rng, root):
+def make_tree(rng, root, max_folders=12, max_links=30):
     folders, links = [root], []
     os.mkdir(root)
-    for is_link in [False] * rng.randrange(12) + [True] * rng.randrange(30):
+    for is_link in [False] * rng.randrange(max_folders) + [True] * rng.randrange(max_links):
         # Links to the top and from it are rarer, so that most loops take several links.
         parent = rng.choice(folders[1:] or folders) if is_link else rng.choice([root, *folders])
         path = parent + b"/" + rng.choice(NAMES)
@@ -43,38 +43,141 @@ def make_tree(rng, root):
     return folders, [link for link in links if os.path.isdir(link)]
 
 
-def check(seed):
+# Several small trees side by side, with one-way links between them, so that there are many regions.
+def make_islands(rng, root):
+    folders, links = [root], []
+    os.mkdir(root)
+    for name in rng.sample(NAMES, rng.randrange(3, 9)):
+        island, island_links = make_tree(rng, root + b"/" + name, max_folders=5, max_links=7)
+        if folders[1:] and rng.random() < 0.5:
+            links.append(rng.choice(island) + b"/bridge")
+            os.symlink(rng.choice(folders[1:]), links[-1])
+        folders += island
+        links += island_links
+    return folders, links
+
+
+class Mirror:
+    def __init__(self, root, folders, links):
+        self.root, self.folders, self.links = root, folders, links
+        # From a folder above the mirror, a visitor comes back down to its top.
+        self.above = {identity(root + b"/.." * n) for n in range(1, root.count(b"/") + 1)}
+        self.edge_of = {}
+        for path in folders[1:] + links:
+            end = identity(root) if identity(path) in self.above else identity(path)
+            self.edge_of[path] = identity(os.path.dirname(path)), end
+
+    # The place on the disk that a printed address of a folder names.
+    def path_at(self, address):
+        assert address.startswith("/") and address.endswith("/"), address
+        return self.root + unquote_to_bytes(address[:-1])
+
+    # Each region is the set of the folders that a folder on a loop leads to and back from.
+    def regions(self):
+        leads = {identity(folder): set() for folder in self.folders}
+        for start, end in self.edge_of.values():
+            leads[start].add(end)
+        for via in leads:
+            for ends in leads.values():
+                if via in ends:
+                    ends |= leads[via]
+        regions = {frozenset(end for end in leads[start] if start in leads[end]) for start in leads}
+        return regions - {frozenset()}
+
+    def links_in(self, region):
+        return {link for link in self.links if region.issuperset(self.edge_of[link])}
+
+
+def survey(mirror, counts, *options):
+    command = [os.environ["PROGRAM"], mirror.root, "--counts", "-", *options]
+    run = subprocess.run(command, input=counts, capture_output=True, text=True, timeout=60)
+    assert (run.returncode, run.stderr) == (int(has_loop(list(mirror.edge_of.values()))), ""), run
+    return run.stdout
+
+
+def with_noun(count, one, many):
+    return f"{count:,} {one if count == 1 else many}"
+
+
+SECTION = re.compile(r"(Region .*)\n  Endless path: (\S+)\.\.\.\n  It repeats:   (\S+)\n((?:  .*\n)+)")
+EXCLUSION = re.compile(r"  Exclude (\S+) -> (.*)\n((?:    .*\n)+)")
+
+
+# Each region has one section, with an endless path in it and its own exclusions. Returns the lines
+# that are below each excluded link.
+def check_regions(mirror, sections):
+    unshown, lines_below = mirror.regions(), {}
+    for number, section in enumerate(sections, 1):
+        heading, path, lap, exclusions = SECTION.fullmatch(section).groups()
+        assert path.endswith("/" + lap + lap), path
+        start = identity(mirror.path_at(path.removesuffix(lap + lap)))
+        assert identity(mirror.path_at(path.removesuffix(lap))) == start, path
+        assert identity(mirror.path_at(path)) == start, path
+
+        [region] = [region for region in unshown if start in region]
+        unshown.remove(region)
+        links = mirror.links_in(region)
+        sizes = with_noun(len(region), "folder", "folders"), with_noun(len(links), "link", "links")
+        assert heading == f"Region {number}: {sizes[0]} and {sizes[1]}", heading
+
+        assert EXCLUSION.sub("", exclusions) == "", exclusions
+        for address, target, lines in EXCLUSION.findall(exclusions):
+            link = mirror.path_at(address)
+            assert link in links and link not in lines_below, address
+            if identity(link) in mirror.above:
+                assert target == "a folder above the mirror", target
+            else:
+                assert mirror.path_at(target) == os.path.realpath(link), target
+            lines_below[link] = lines.splitlines()
+    assert not unshown, "a region isn't shown"
+    return lines_below
+
+
+def check_exclusions(mirror, excluded):
+    kept = [edge for path, edge in mirror.edge_of.items() if path not in excluded]
+    assert all(os.path.islink(link) for link in excluded)
+    assert not has_loop(kept)
+    assert all(has_loop(kept + [mirror.edge_of[link]]) for link in excluded)
+
+
+def expected_summary(mirror, region_count, excluded):
+    folders = with_noun(len(mirror.folders), "folder", "folders")
+    links = with_noun(len(mirror.links), "folder link", "folder links")
+    if region_count == 0:
+        return [f"Surveyed {folders} and {links}.", "They make no loop."]
+    return [
+        f"Surveyed {folders} and {links}.",
+        f"Found {with_noun(region_count, 'region', 'regions')} where a crawler can go around forever.",
+        f"Exclude {with_noun(len(excluded), 'link', 'links')} to end every loop that was found.",
+    ]
+
+
+# Returns the number of regions.
+def check(seed, make):
     rng = random.Random(seed)
     root = os.path.abspath(b"%d" % seed)
-    folders, links = make_tree(rng, root)
-    # From a folder above the mirror, a visitor comes back down to its top.
-    above = {identity(root + b"/.." * n) for n in range(1, root.count(b"/") + 1)}
-    edge_of = {}
-    for path in folders[1:] + links:
-        end = identity(root) if identity(path) in above else identity(path)
-        edge_of[path] = identity(os.path.dirname(path)), end
-    requests = {link: rng.randrange(4) for link in links}
+    mirror = Mirror(root, *make(rng, root))
+    requests = {link: rng.randrange(4) for link in mirror.links}
     counts = "".join(f"{n} {quote(link[len(root):])}/file\n" for link, n in requests.items())
 
-    command = [os.environ["PROGRAM"], root, "--counts", "-"]
-    run = subprocess.run(command, input=counts, capture_output=True, text=True, timeout=60)
-    assert (run.returncode, run.stderr) == (int(has_loop(list(edge_of.values()))), ""), (seed, run)
-
-    excluded = set()
-    for address, count in re.findall(r"Exclude (\S+)/ -> .*\n +It affects (\w+)", run.stdout):
-        link = root + unquote_to_bytes(address)
-        assert os.path.islink(link) and count == str(requests[link] or "no"), (seed, link)
-        excluded.add(link)
-
-    kept = [edge for path, edge in edge_of.items() if path not in excluded]
-    assert not has_loop(kept), seed
-    assert all(has_loop(kept + [edge_of[link]]) for link in excluded), seed
-
-    for path, lap in re.findall(r"Endless path: (\S+)\.\.\.\n +It repeats: +(\S+)", run.stdout):
-        start = os.path.realpath(root + unquote_to_bytes(path), strict=True)
-        assert identity(start + b"/" + unquote_to_bytes(lap)) == identity(start), (seed, path)
-    return run.returncode
+    summary, *sections = re.split(r"(?<=\n)\n", survey(mirror, counts))
+    lines_below = check_regions(mirror, sections)
+    excluded = set(lines_below)
+    check_exclusions(mirror, excluded)
+    assert summary.splitlines()[:-1] == expected_summary(mirror, len(sections), excluded), summary
+    for link, lines in lines_below.items():
+        assert lines[0].startswith(f"    It affects {requests[link] or 'no'} request"), link
+    return len(sections)
 
 
-with_loops = sum(check(seed) for seed in range(300))
-assert 100 < with_loops < 290, with_loops
+region_counts = []
+for seed in range(450):
+    try:
+        region_counts.append(check(seed, make_tree if seed < 300 else make_islands))
+    except Exception:
+        print(f"seed {seed} failed")
+        raise
+
+# The trees have to be varied enough to show something.
+assert 100 < sum(count > 0 for count in region_counts[:300]) < 290, region_counts
+assert sum(count >= 3 for count in region_counts) > 50 and max(region_counts) > 6, region_counts
