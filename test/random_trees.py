@@ -1,10 +1,16 @@
 #!/usr/bin/env python3
 # Checks the report on random trees with awkward names and links. The graph that it's checked
 # against is built another way: from device and inode numbers.
-import os, random, re, subprocess
+import collections, os, random, re, subprocess
 from urllib.parse import quote, unquote_to_bytes
 
 NAMES = [b"a", b"b", b"c", b"a b", b"\xff", b"x\ny", b"%41", b"*", b"..\\", b"...", b"\xc3\xa9", b"?#"]
+BASES = [b"", b"/pub", b"/a", b"/a b/\xff"]
+
+
+# An address as the report spells it.
+def spell(path):
+    return quote(path, safe="/!&'()+,=:@")
 
 
 def identity(path):
@@ -54,12 +60,15 @@ def make_islands(rng, root):
             os.symlink(rng.choice(folders[1:]), links[-1])
         folders += island
         links += island_links
+    if rng.random() < 0.3:
+        links.append(rng.choice(folders) + b"/above")
+        os.symlink(root + b"/.." * rng.randrange(1, 3), links[-1])
     return folders, links
 
 
 class Mirror:
-    def __init__(self, root, folders, links):
-        self.root, self.folders, self.links = root, folders, links
+    def __init__(self, root, folders, links, base):
+        self.root, self.folders, self.links, self.base = root, folders, links, base
         # From a folder above the mirror, a visitor comes back down to its top.
         self.above = {identity(root + b"/.." * n) for n in range(1, root.count(b"/") + 1)}
         self.edge_of = {}
@@ -69,8 +78,9 @@ class Mirror:
 
     # The place on the disk that a printed address of a folder names.
     def path_at(self, address):
-        assert address.startswith("/") and address.endswith("/"), address
-        return self.root + unquote_to_bytes(address[:-1])
+        path = unquote_to_bytes(address)
+        assert path.startswith(self.base + b"/") and path.endswith(b"/"), address
+        return self.root + path[len(self.base) : -1]
 
     # Each region is the set of the folders that a folder on a loop leads to and back from.
     def regions(self):
@@ -88,8 +98,62 @@ class Mirror:
         return {link for link in self.links if region.issuperset(self.edge_of[link])}
 
 
+# A path below the base, and the links that Linux follows for it.
+Request = collections.namedtuple("Request", "path links count")
+
+
+# Wanders over the real disk, so it may reach a link by any address, and go around a loop.
+def wander(rng, mirror):
+    folder, path, links = mirror.root, b"", set()
+    for _ in range(rng.randrange(9)):
+        if identity(folder) in mirror.above:
+            names = [os.path.relpath(mirror.root, folder).split(b"/")[0]]
+        else:
+            names = [name for name in sorted(os.listdir(folder)) if os.path.isdir(folder + b"/" + name)]
+        if not names:
+            break
+        name = rng.choice(names)
+        step = os.path.join(folder, name)
+        if os.path.islink(step):
+            links.add(step)
+        folder, path = os.path.realpath(step), path + b"/" + name
+    # What comes after a missing name crosses nothing, even if it's spelled like a link.
+    ending = rng.choice([b"/", b"/file", b"/gone/" + rng.choice(NAMES), b"" if path else b"/"])
+    return Request(path + ending, links, rng.choice([0, 1, 1, 2, 3, 1500]))
+
+
+def as_logged(rng, path):
+    spellings = [
+        quote(path),
+        quote(path) + "?C=N;O=/../D",
+        "https://mirror.example" + quote(path),
+        quote(path).replace("/", "//"),
+        quote(path).replace("/", "/./x/../"),
+        "/" + "".join(f"%{byte:02x}" for byte in path[1:]),
+    ]
+    return rng.choice(spellings)
+
+
+# Returns the requests for the mirror, the number of other requests, and the lines for them all.
+def make_counts(rng, mirror):
+    requests = [wander(rng, mirror) for _ in range(rng.randrange(60))]
+    for link in mirror.links:
+        requests.append(Request(link[len(mirror.root) :] + b"/file", {link}, rng.randrange(4)))
+    lines = [f"{count:7} {as_logged(rng, mirror.base + path)}\n" for path, _, count in requests]
+
+    strays = ["-", "/%zz", "/.."]
+    if mirror.base:
+        strays += [quote(mirror.base + b"x" + request.path) for request in requests[:3]]
+    strays = rng.sample(strays, rng.randrange(3))
+    lines += [f"7 {stray}\n" for stray in strays]
+    rng.shuffle(lines)
+    return requests, 7 * len(strays), "".join(lines)
+
+
 def survey(mirror, counts, *options):
     command = [os.environ["PROGRAM"], mirror.root, "--counts", "-", *options]
+    if mirror.base:
+        command += ["--base", spell(mirror.base)]
     run = subprocess.run(command, input=counts, capture_output=True, text=True, timeout=60)
     assert (run.returncode, run.stderr) == (int(has_loop(list(mirror.edge_of.values()))), ""), run
     return run.stdout
@@ -152,25 +216,56 @@ def expected_summary(mirror, region_count, excluded):
     ]
 
 
+def expected_totals(mirror, requests, elsewhere, excluded):
+    affected = sum(request.count for request in requests if request.links & excluded)
+    total = sum(request.count for request in requests) + elsewhere
+    lines = [f"Requests affected: {affected:,} of {total:,}."]
+    if elsewhere:
+        lines.append(f"Requests that aren't for an address under {spell(mirror.base)}/: {elsewhere}.")
+    return lines
+
+
+def expected_usage(mirror, requests, link, top):
+    counts = collections.Counter()
+    for request in requests:
+        if link in request.links and request.count:
+            counts[spell(mirror.base + request.path)] += request.count
+    if not counts:
+        return ["    It affects no requests."]
+
+    total = with_noun(sum(counts.values()), "request", "requests")
+    rows = sorted(counts.items(), key=lambda row: (-row[1], row[0]))
+    width = len(f"{rows[0][1]:,}")
+    heading = f"    It affects {total} for {with_noun(len(rows), 'address', 'addresses')}."
+    return [heading] + [f"      {count:{width},}  {address}" for address, count in rows[:top]]
+
+
 # Returns the number of regions.
 def check(seed, make):
     rng = random.Random(seed)
     root = os.path.abspath(b"%d" % seed)
-    mirror = Mirror(root, *make(rng, root))
-    requests = {link: rng.randrange(4) for link in mirror.links}
-    counts = "".join(f"{n} {quote(link[len(root):])}/file\n" for link, n in requests.items())
+    mirror = Mirror(root, *make(rng, root), base=rng.choice(BASES))
+    requests, elsewhere, counts = make_counts(rng, mirror)
+    top, options = rng.choice([(5, []), (0, ["--top", "0"]), (99, ["--top", "99"])])
 
-    summary, *sections = re.split(r"(?<=\n)\n", survey(mirror, counts))
+    summary, *sections = re.split(r"(?<=\n)\n", survey(mirror, counts, *options))
     lines_below = check_regions(mirror, sections)
     excluded = set(lines_below)
     check_exclusions(mirror, excluded)
-    assert summary.splitlines()[:-1] == expected_summary(mirror, len(sections), excluded), summary
+    assert summary.splitlines() == [
+        *expected_summary(mirror, len(sections), excluded),
+        *expected_totals(mirror, requests, elsewhere, excluded),
+    ], summary
     for link, lines in lines_below.items():
-        assert lines[0].startswith(f"    It affects {requests[link] or 'no'} request"), link
+        assert lines == expected_usage(mirror, requests, link, top), (link, lines)
+
+    seen["a request through two exclusions"] += any(len(r.links & excluded) > 1 for r in requests)
+    seen["an exclusion with many addresses"] += any(len(lines) > 6 for lines in lines_below.values())
+    seen["a link above the mirror"] += any(identity(link) in mirror.above for link in excluded)
     return len(sections)
 
 
-region_counts = []
+region_counts, seen = [], collections.Counter()
 for seed in range(450):
     try:
         region_counts.append(check(seed, make_tree if seed < 300 else make_islands))
@@ -181,3 +276,4 @@ for seed in range(450):
 # The trees have to be varied enough to show something.
 assert 100 < sum(count > 0 for count in region_counts[:300]) < 290, region_counts
 assert sum(count >= 3 for count in region_counts) > 50 and max(region_counts) > 6, region_counts
+assert min(seen.values()) > 20, seen
