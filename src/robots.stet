@@ -60,9 +60,8 @@ fn add_rules(edit out: Text, survey: Survey, ways_in: [List<Int>], link: Int) {
   while trail.last() is some(branch) {
     folder = edges[branch.edge].from
     if folder == top {
-      var names = copy survey.traffic.base
-      for step in reverse trail { names.push(edges[step.edge].name) }
-      add_rule(edit out, names)
+      names = trail.reversed().map(step => edges[step.edge].name)
+      for path in spellings(survey.traffic.base, names) { add_line(edit out, "Disallow: {path}") }
     }
 
     if ways_in[folder].get(branch.tried) is some(edge) {
@@ -74,12 +73,16 @@ fn add_rules(edit out: Text, survey: Survey, ways_in: [List<Int>], link: Int) {
   }
 }
 
-// Some servers list c++ as c%2B%2B, and crawlers needn't treat the two as the same.
-fn add_rule(edit out: Text, names: [Text]) {
-  plain = address.spell(names)
-  escaped = address.spell_escaped(names)
-  add_line(edit out, "Disallow: /{plain}")
-  if escaped != plain { add_line(edit out, "Disallow: /{escaped}") }
+// Some servers list c++ as c%2B%2B, and crawlers needn't treat the two as the same. The base is
+// typed by whoever starts the crawl, so it may be spelled one way and the rest the other.
+fn spellings(base: [Text], names: [Text]) -> List<Text> {
+  var paths = List<Text>()
+  for start in [address.spell(base), address.spell_escaped(base)] {
+    paths.push_unique("/{start}{address.spell(names)}")
+    paths.push_unique("/{start}{address.spell_escaped(names)}")
+  }
+
+  paths
 }
 
 fn add_line(edit out: Text, line: Str) {

@@ -19,6 +19,16 @@ test "a link is hidden under each of its addresses, in both spellings" {
   ]
 }
 
+test "the base may be spelled one way and the listings the other" {
+  expect robots_txt(survey_of(mirror_of(["c++ -> /"]), ["gtk+"])).lines() == [
+    "User-agent: *",
+    "Disallow: /gtk+/c++/",
+    "Disallow: /gtk+/c%2B%2B/",
+    "Disallow: /gtk%2B/c++/",
+    "Disallow: /gtk%2B/c%2B%2B/",
+  ]
+}
+
 test "with no loop, everything is allowed" {
   expect robots_txt(survey_of(mirror_of(["latest -> /v2"]))) == "User-agent: *\nDisallow:\n"
 }

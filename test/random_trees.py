@@ -1,11 +1,11 @@
 #!/usr/bin/env python3
-# Checks the report on random trees with awkward names and links. The graph that it's checked
+# Checks the report and robots.txt on random trees with awkward names and links. The graph that it's checked
 # against is built another way: from device and inode numbers.
-import collections, os, random, re, subprocess
+import collections, itertools, os, random, re, subprocess
 from urllib.parse import quote, unquote_to_bytes
 
-NAMES = [b"a", b"b", b"c", b"a b", b"\xff", b"x\ny", b"%41", b"*", b"..\\", b"...", b"\xc3\xa9", b"?#"]
-BASES = [b"", b"/pub", b"/a", b"/a b/\xff"]
+NAMES = [b"a", b"a,b", b"c++", b"a b", b"\xff", b"x\ny", b"%41", b"*", b"..\\", b"...", b"\xc3\xa9", b"?#"]
+BASES = [b"", b"/pub", b"/a", b"/a b/\xff", b"/gtk+"]
 
 
 # An address as the report spells it.
@@ -204,6 +204,36 @@ def check_exclusions(mirror, excluded):
     assert all(has_loop(kept + [mirror.edge_of[link]]) for link in excluded)
 
 
+# Crawls the real disk, and matches rules byte for byte, since RFC 9309 doesn't let a crawler decode
+# punctuation. The address that it starts from was typed by a person, and the rest come from the
+# server's listings, so the two may be spelled in different ways.
+def check_robots(mirror, text, excluded):
+    agent, *lines = text.splitlines()
+    assert agent == "User-agent: *" and text.endswith("\n"), text
+    if not excluded:
+        assert lines == ["Disallow:"], text
+        return
+
+    assert all(line.startswith("Disallow: /") for line in lines), text
+    rules, refused = [line.removeprefix("Disallow: ") for line in lines], set()
+    for typed, listed in itertools.product([spell, quote], repeat=2):
+        waiting, reached = [(mirror.root, typed(mirror.base) + "/")], set()
+        assert not waiting[0][1].startswith(tuple(rules)), "the top is hidden"
+        while waiting:
+            folder, address = waiting.pop()
+            reached.add(folder)
+            for name in os.listdir(folder):
+                path = folder + b"/" + name
+                asked = address + listed(name) + ("/" if os.path.isdir(path) else "")
+                assert asked.startswith(tuple(rules)) == (path in excluded), asked
+                if path in excluded:
+                    refused.add(asked)
+                elif os.path.isdir(path):
+                    waiting.append((os.path.realpath(path), asked))
+        assert reached == set(mirror.folders)
+    assert sorted(rules) == sorted(refused), "a rule is repeated, or is for nothing"
+
+
 def expected_summary(mirror, region_count, excluded):
     folders = with_noun(len(mirror.folders), "folder", "folders")
     links = with_noun(len(mirror.links), "folder link", "folder links")
@@ -258,6 +288,7 @@ def check(seed, make):
     ], summary
     for link, lines in lines_below.items():
         assert lines == expected_usage(mirror, requests, link, top), (link, lines)
+    check_robots(mirror, survey(mirror, counts, "--robots"), excluded)
 
     seen["a request through two exclusions"] += any(len(r.links & excluded) > 1 for r in requests)
     seen["an exclusion with many addresses"] += any(len(lines) > 6 for lines in lines_below.values())
