@@ -4,6 +4,7 @@ import io
 import system
 import ./address
 import ./mirror { Mirror }
+import ./promises { has_loop, none_excluded }
 import ./report { Style, report }
 import ./robots { robots_txt }
 import ./scan { scan }
@@ -70,9 +71,13 @@ fn run(options: Options, take base: List<Text>) -> Outcome {
 }
 
 fn main() -> u8 {
-  // A script can trust exit codes 0 and 1 to mean that the whole mirror was read.
+  // A script can trust exit codes 0 and 1 to mean that the whole mirror was read, and to say
+  // whether it has a loop.
   claim if result <= 1 {
-    every scan(_) returned found { found.gaps.is_empty() }
+    every scan(_) returned found {
+      found.gaps.is_empty()
+        and (result == 1) == has_loop(found.mirror.edges, none_excluded(found.mirror.edges))
+    }
   }
 
   claim if result == 3 {

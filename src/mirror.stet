@@ -35,6 +35,13 @@ pub type Mirror {
       and @edges[edge].from <= at
   }
 
+  // Edges join known folders, and it takes a link to lead back to an earlier one.
+  claim every edge in @edges {
+    edge.from <= @parent_edges.size
+      and edge.to <= @parent_edges.size
+      and (edge.kind is not :subfolder or edge.from < edge.to)
+  }
+
 pub fn Mirror.new() -> Mirror { Mirror {} }
 
 pub fn Mirror.folder_count(self) -> Int { @parent_edges.size + 1 }

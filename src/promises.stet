@@ -29,6 +29,9 @@ pub spec fn leads_to(edges: [Edge], is_excluded: [Bool], walk: [Int], folder: In
 // A walk of any length, for the claims that say that one exists.
 pub spec data Walk { edges: [Int] }
 
+// The flags of the mirror as it stands, before any link is hidden.
+pub spec fn none_excluded(edges: [Edge]) -> [Bool] { edges.map(_ => false) }
+
 pub spec fn has_loop(edges: [Edge], is_excluded: [Bool]) -> Bool {
   any walk: Walk { is_loop(edges, is_excluded, walk.edges) }
 }
@@ -181,16 +184,20 @@ fn loops_once_restored(edges: [Edge], is_excluded: [Bool], restored: Int, walk: 
   require is_excluded.size == edges.size, 0 <= restored < edges.size
   claim if result { has_loop(edges, is_excluded.with_item_at(restored, false)) }
 
-  if walk.is_empty() { return false }
-  if not walk.all(edge => 0 <= edge < edges.size and (edge == restored or not is_excluded[edge])) {
-    return false
-  }
+  if not is_circle(edges, walk) { return false }
+  if not walk.all(edge => edge == restored or not is_excluded[edge]) { return false }
+  prove is_loop(edges, is_excluded.with_item_at(restored, false), Walk { edges: walk }.edges)
+  true
+}
 
+// Whether each of these edges leads to the next, and the last one back to the first.
+pub fn is_circle(edges: [Edge], walk: [Int]) -> Bool {
+  claim result == is_loop(edges, none_excluded(edges), walk)
+
+  if walk.is_empty() or not walk.all(edge => 0 <= edge < edges.size) { return false }
   for i in 1..walk.size {
     if edges[walk[i - 1]].to != edges[walk[i]].from { return false }
   }
 
-  if edges[walk[walk.size - 1]].to != edges[walk[0]].from { return false }
-  prove is_loop(edges, is_excluded.with_item_at(restored, false), Walk { edges: walk }.edges)
-  true
+  edges[walk[walk.size - 1]].to == edges[walk[0]].from
 }

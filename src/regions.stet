@@ -2,7 +2,10 @@
 // be while each of its folders leads to all the others, so every loop lies within one region.
 import graph
 import ./maze { Maze }
-import ./mirror { Mirror }
+import ./mirror { Edge, Mirror }
+import ./promises { Walk, has_loop, is_circle, is_loop, is_walk, keeps_promises, none_excluded }
+
+part proofs/regions
 
 pub data Region {
   folder_count: Size,
@@ -10,27 +13,138 @@ pub data Region {
   example: List<Int>,  // the edges of one loop
 }
 
+// Whether all the links of a walk are among these.
+pub spec fn has_links_of(links: [Int], edges: [Edge], walk: [Int]) -> Bool {
+  every edge in walk {
+    0 <= edge < edges.size and (edges[edge].kind is :subfolder or links.has(edge))
+  }
+}
+
+pub spec fn has_example(region: Region, edges: [Edge]) -> Bool {
+  is_loop(edges, none_excluded(edges), region.example) and region.links.has(region.example[0])
+}
+
+// Each region's example is a loop through one of its links, and every loop lies within a region.
+pub spec fn covers_every_loop(regions: [Region], edges: [Edge]) -> Bool {
+  (every region in regions { has_example(region, edges) }) and every walk: Walk {
+    if is_loop(edges, none_excluded(edges), walk.edges) {
+      any region in regions { has_links_of(region.links, edges, walk.edges) }
+    }
+  }
+}
+
+// The components and the examples come from searches that aren't proved, so they're checked here.
 pub fn find_regions(mirror: Mirror) -> List<Region> {
+  claim covers_every_loop(result, mirror.edges)
+
   pairs: List<(Int, Int)> = mirror.edges.map(edge => (edge.from, edge.to))
   folders = graph.Graph.from_edges(mirror.folder_count(), pairs)
     else panic("edges join known folders, and there are fewer than a billion")
   components = folders.strongly_connected_components()
+  labels = components.labels
+  if mirror.edges.any(edge => labels[edge.from] < labels[edge.to]) {
+    panic("no edge leads to a later component")
+  }
 
   // Real folders make a tree, so a component has a loop exactly when it has a link inside it.
-  var links_by_component = Map<u32, List<Int>>(), maze = Maze.new(mirror)
-  for at, edge in mirror.edges {
-    component = components.labels[edge.from]
-    if edge.is_link() and components.labels[edge.to] == component {
-      links_by_component.get_or_insert(component, []).push(at)
-      maze.open(at)
-    }
+  links_by_component = inner_links(mirror.edges, labels)
+  var maze = Maze.new(mirror)
+  for _, links in links_by_component {
+    for link in links { maze.open(link) }
   }
 
   var regions = List<Region>()
   for component, links in links_by_component {
-    example = maze.loop_through(links[0]) else panic("a link inside a component is on a loop")
+    invariant every region in regions { has_example(region, mirror.edges) }
+    invariant every label, inner in links_by_component {
+      _rest.has(label) or any region in regions { region.links == inner }
+    }
+
+    example = example_through(edit maze, mirror.edges, links[0])
     regions.push(Region { folder_count: components.members(Int(component)).size, links, example })
   }
 
+  prove every walk: Walk {
+    if is_loop(mirror.edges, none_excluded(mirror.edges), walk.edges) {
+      any region in regions { has_links_of(region.links, mirror.edges, walk.edges) }
+    }
+  } by {
+    loop_is_in_a_component(mirror, labels, links_by_component, walk.edges)
+  }
+
   regions
+}
+
+spec fn lists_inner_link(
+  by_label: Map<u32, List<Int>>,
+  edges: [Edge],
+  labels: [u32],
+  at: Int,
+) -> Bool {
+  if 0 <= at < edges.size
+      and edges[at].from < labels.size
+      and edges[at].to < labels.size
+      and edges[at].kind is not :subfolder
+      and labels[edges[at].from] == labels[edges[at].to] {
+    by_label.get(labels[edges[at].from]) is some(links) and links.has(at)
+  }
+}
+
+// The links whose ends have the same label.
+fn inner_links(edges: [Edge], labels: [u32]) -> Map<u32, List<Int>> {
+  claim every at in 0..edges.size { lists_inner_link(result, edges, labels, at) }
+
+  var by_label = Map<u32, List<Int>>()
+  for at, edge in edges {
+    invariant every done in 0..at { lists_inner_link(by_label, edges, labels, done) }
+
+    if edge.is_link() and labels[edge.from] == labels[edge.to] {
+      by_label.get_or_insert(labels[edge.from], []).push(at)
+    }
+  }
+
+  by_label
+}
+
+fn example_through(edit maze: Maze, edges: [Edge], link: Int) -> List<Int> {
+  claim is_loop(edges, none_excluded(edges), result) and result[0] == link
+
+  example = maze.loop_through(link) else panic("a link inside a component is on a loop")
+  if not is_circle(edges, example) or example[0] != link { panic("the example failed its check") }
+  example
+}
+
+// The report lists the exclusions by region, so one that's outside them all would be left out.
+pub proof fn exclusions_are_in_regions(mirror: Mirror, regions: [Region], is_excluded: [Bool]) {
+  require covers_every_loop(regions, mirror.edges), keeps_promises(mirror, is_excluded)
+  claim every link in 0..is_excluded.size {
+    if is_excluded[link] {
+      any region in regions { region.links.has(link) }
+    }
+  }
+
+  prove every link in 0..is_excluded.size {
+    if is_excluded[link] {
+      any region in regions { region.links.has(link) }
+    }
+  } by {
+    prove every walk: Walk {
+      if is_loop(mirror.edges, is_excluded.with_item_at(link, false), walk.edges) {
+        any region in regions { region.links.has(link) }
+      }
+    } by {
+      prove not is_loop(mirror.edges, is_excluded, walk.edges)
+      prove walk.edges.has(link)
+      prove is_loop(mirror.edges, none_excluded(mirror.edges), walk.edges)
+    }
+  }
+}
+
+pub proof fn regions_mean_loops(edges: [Edge], regions: [Region]) {
+  require covers_every_loop(regions, edges)
+  claim (regions.size > 0) == has_loop(edges, none_excluded(edges))
+
+  if regions.size > 0 {
+    prove is_loop(edges, none_excluded(edges), Walk { edges: regions[0].example }.edges)
+  }
 }

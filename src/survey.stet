@@ -1,8 +1,10 @@
 // All that a survey finds out about a mirror.
 import ./address
 import ./choose { choose }
-import ./promises
-import ./regions { Region, find_regions }
+import ./promises { has_loop, keeps_promises, none_excluded }
+import ./regions {
+  Region, covers_every_loop, exclusions_are_in_regions, find_regions, regions_mean_loops,
+}
 import ./scan { Scan }
 import ./traffic { Traffic }
 
@@ -13,11 +15,20 @@ pub type Survey {
   pub readonly is_excluded: List<Bool>,  // for each edge
 }
   // So no output can be made from exclusions that break a promise.
-  claim promises.keeps_promises(@scan.mirror, @is_excluded)
+  claim keeps_promises(@scan.mirror, @is_excluded)
+  claim covers_every_loop(@regions, @scan.mirror.edges)
+  claim (@regions.size > 0) == has_loop(@scan.mirror.edges, none_excluded(@scan.mirror.edges))
+  claim every link in 0..@is_excluded.size {
+    if @is_excluded[link] {
+      any region in @regions { region.links.has(link) }
+    }
+  }
 
 pub fn Survey.new(take scan: Scan, take traffic: Traffic) -> Survey {
   regions = find_regions(scan.mirror)
   is_excluded = choose(scan.mirror, regions, traffic.counts(scan.mirror))
+  proof regions_mean_loops(scan.mirror.edges, regions)
+  proof exclusions_are_in_regions(scan.mirror, regions, is_excluded)
   Survey { scan, traffic, regions, is_excluded }
 }
 
