@@ -54,6 +54,39 @@ test "a loop that two links make together" with scenarios {
   })
 }
 
+test "each of several regions has its own path and exclusions" with scenarios {
+  stdout = """
+    Surveyed 4 folders and 4 folder links.
+    Found 4 regions where a crawler can go around forever.
+    Exclude 4 links to end every loop that was found.
+
+    Region 1: 1 folder and 1 link
+      Endless path: /docs/en/en/...
+      It repeats:   en/
+      Exclude /docs/en/ -> /docs/
+
+    Region 2: 1 folder and 1 link
+      Endless path: /releases/all/all/...
+      It repeats:   all/
+      Exclude /releases/all/ -> /releases/
+
+    Region 3: 1 folder and 1 link
+      Endless path: /releases/v2/src/src/...
+      It repeats:   src/
+      Exclude /releases/v2/src/ -> /releases/v2/
+
+    Region 4: 1 folder and 1 link
+      Endless path: /site/m/site/m/...
+      It repeats:   site/m/
+      Exclude /site/ -> a folder above the mirror
+
+    """
+  links = [("docs/en", "."), ("releases/all", "."), ("releases/v2/src", "."), ("site", "..")]
+  with_mirror(links, () => {
+    expect run_command("m") == CommandResult { exit_code: 1, stdout }
+  })
+}
+
 test "a mirror that's partly unreadable isn't called free of loops" with scenarios {
   stdout = """
     Surveyed 3 folders and 0 folder links.

@@ -5,27 +5,80 @@ import ./regions { Region }
 import ./survey { Survey }
 import ./traffic { Usage }
 
+part proofs/report
+
 pub data Style {
   has_counts: Bool,
   max_addresses: Size,  // for each exclusion
 }
 
 pub fn report(survey: Survey, style: Style) -> Text {
+  // No region's endless path is left out, and no exclusion.
+  claim every at, region in survey.regions {
+    result.contains(region_heading(survey, at + 1, region))
+  }
+
+  claim every link in 0..survey.is_excluded.size {
+    if survey.is_excluded[link] { result.contains(exclusion_line(survey, link)) }
+  }
+
+  parts = report_parts(survey, style)
+  proof joined_has_each_part(parts)
+  parts.join("")
+}
+
+fn report_parts(survey: Survey, style: Style) -> List<Text> {
+  claim every at, region in survey.regions { result.has(region_heading(survey, at + 1, region)) }
+  claim every link in 0..survey.is_excluded.size {
+    if survey.is_excluded[link] { result.has(exclusion_line(survey, link)) }
+  }
+
   usage_by_link = survey.traffic.usage(survey.is_excluded)
-  var out = summary(survey)
-  if style.has_counts { out.add(traffic_summary(survey)) }
+  var parts: List<Text> = [summary(survey)]
+  if style.has_counts { parts.push(traffic_summary(survey)) }
   for at, region in survey.regions {
-    out.add(region_heading(survey, at + 1, region))
-    for link in region.links {
-      if not survey.is_excluded[link] { continue }
-      out.add(exclusion_line(survey, link))
-      if style.has_counts {
-        out.add(usage_lines(usage_by_link.get(link) else Usage {}, style.max_addresses))
+    invariant every done in 0..at {
+      parts.has(region_heading(survey, done + 1, survey.regions[done]))
+    }
+
+    invariant every done in 0..at {
+      every link in survey.regions[done].links {
+        if survey.is_excluded.get(link) == true { parts.has(exclusion_line(survey, link)) }
       }
+    }
+
+    parts.push(region_heading(survey, at + 1, region))
+    parts.append(exclusion_parts(survey, region, usage_by_link, style))
+  }
+
+  parts.push(outside_section(survey))
+  parts
+}
+
+fn exclusion_parts(
+  survey: Survey,
+  region: Region,
+  usage_by_link: Map<Int, Usage>,
+  style: Style,
+) -> List<Text> {
+  claim every link in region.links {
+    if survey.is_excluded.get(link) == true { result.has(exclusion_line(survey, link)) }
+  }
+
+  var parts = List<Text>()
+  for at, link in region.links {
+    invariant every done in region.links[..at] {
+      if survey.is_excluded.get(done) == true { parts.has(exclusion_line(survey, done)) }
+    }
+
+    if not survey.is_excluded[link] { continue }
+    parts.push(exclusion_line(survey, link))
+    if style.has_counts {
+      parts.push(usage_lines(usage_by_link.get(link) else Usage {}, style.max_addresses))
     }
   }
 
-  out + outside_section(survey)
+  parts
 }
 
 fn summary(survey: Survey) -> Text {
