@@ -5,18 +5,36 @@ import system
 // robots.txt.
 const plain_bytes = ascii_set_where(c => c.is_letter() or c.is_digit() or "-._~!&'()+,=:@".has(c))
 
-// Returns a path such as "a/b%20c/". It's printable ASCII, whatever bytes the names have.
-pub fn spell(names: [Text]) -> Text {
-  names.map(name => "{system.raw_name_bytes(name).percent_encode(plain_bytes)}/").join("")
+// What nginx leaves unescaped.
+const unreserved_bytes = ascii_set_where(c => c.is_letter() or c.is_digit() or "-._~".has(c))
+
+pub type Spelling = plain | escaped
+
+pub spec fn spelled_name(name: [u8], spelling: Spelling) -> [u8] {
+  kept = if spelling is :plain { plain_bytes } else { unreserved_bytes }
+  system.unescaped_name(name).percent_encoded(kept, false)
 }
 
-// The same, with all punctuation escaped but `-._~`, as nginx lists it.
-pub fn spell_escaped(names: [Text]) -> Text {
-  names.map(name => "{system.raw_name_bytes(name).percent_encode()}/").join("")
+pub spec fn spelled(names: [[u8]], spelling: Spelling) -> [u8] {
+  names.flat_map(name => spelled_name(name, spelling) + "/")
+}
+
+// Returns a path such as "a/b%20c/". It's printable ASCII, whatever bytes the names have.
+pub fn spell(names: [Text], spelling: Spelling = :plain) -> Text {
+  claim result == spelled(names, spelling)
+
+  kept = if spelling is :plain { plain_bytes } else { unreserved_bytes }
+  var path = ""
+  for name in names {
+    path.add("{system.raw_name_bytes(name).percent_encode(kept)}/")
+  }
+
+  path
 }
 
 expect spell([]) == ""
 expect spell(["c++", "a b", "50%*$?#\n", "é"]) == "c++/a%20b/50%25%2A%24%3F%23%0A/%C3%A9/"
+expect spell(["c++", "a-b_c.d~", "(x,y)"], :escaped) == "c%2B%2B/a-b_c.d~/%28x%2Cy%29/"
 
 pub data Address { names: List<Text>, ends_in_slash: Bool }
 

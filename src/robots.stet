@@ -2,8 +2,13 @@
 //
 // A rule hides an address, and not a link. With latest -> v2, hiding /v2/manual/ leaves the same
 // link open as /latest/manual/. So each link gets a rule for every address that still leads to it.
-import ./address
-import ./mirror { top }
+import ./address { Spelling, spell }
+import ./crawler {
+  Paths, hides, hides_every_route, is_address_of_a_route, is_robots_txt, is_spelling_of,
+  names_along, rule_lines,
+}
+import ./promises { Walk }
+import ./routes { find_routes }
 import ./survey { Survey }
 
 // RFC 9309 lets a crawler ignore the rest, which would leave loops open. It also bounds the work,
@@ -21,20 +26,19 @@ TooManyRules is Shown {
 pub fn robots_txt(survey: Survey) -> Text {
   // The number is RFC 9309's, and is written out so that a slip in `max_bytes` can't change it.
   claim if succeeds { result.size <= 512_000 }
-
-  mirror = survey.scan.mirror
-  var ways_in = List.filled(mirror.folder_count(), List<Int>())
-  for at, edge in mirror.edges {
-    if not survey.is_excluded[at] { ways_in[edge.to].push(at) }
+  claim if succeeds {
+    any paths: Paths {
+      is_robots_txt(result, caveats(survey), paths.all)
+        and hides_every_route(paths.all, survey)
+        and every path in paths.all { is_address_of_a_route(path, survey) }
+    }
   }
 
-  var out = caveats(survey) + "User-agent: *\n"
-  for link, is_excluded in survey.is_excluded {
-    if is_excluded { add_rules(edit out, survey, ways_in, link) }
-  }
-
-  if survey.regions.is_empty() { add_line(edit out, "Disallow:") }
-  out
+  heading = caveats(survey) + "User-agent: *\n"
+  rules = rules_for(survey, room: max_bytes - heading.size)
+  text = heading + if rules.lines.is_empty() { "Disallow:\n" } else { rules.lines }
+  prove is_robots_txt(text, caveats(survey), Paths { all: rules.paths }.all)
+  text
 }
 
 fn caveats(survey: Survey) -> Text {
@@ -50,42 +54,82 @@ fn caveats(survey: Survey) -> Text {
   out
 }
 
-// An edge of an address, and how many of the ways to its folder have been tried.
-data Branch { edge: Int, tried: Size = 0 }
+// The Disallow lines so far, which may take up to `room` bytes.
+type Rules { room: Size, lines: Text = "", paths: ProofOnly<List<Text>> = proof_only([]) }
+  claim @lines == rule_lines(@paths) and @lines.size <= @room
+  claim (@lines.size == 0) == (@paths.size == 0)
 
-// Walks back from the link in every way. The open edges have no loop, so each way ends at the top.
-fn add_rules(edit out: Text, survey: Survey, ways_in: [List<Int>], link: Int) {
-  edges = survey.scan.mirror.edges
-  var trail: List<Branch> = [Branch { edge: link }]
-  while trail.last() is some(branch) {
-    folder = edges[branch.edge].from
-    if folder == top {
-      names = trail.reversed().map(step => edges[step.edge].name)
-      for path in spellings(survey.traffic.base, names) { add_line(edit out, "Disallow: {path}") }
-    }
+fn Rules.add(edit self, path: Str) {
+  claim @room == old @room
+  claim if succeeds { @paths == old @paths + [path] }
 
-    if ways_in[folder].get(branch.tried) is some(edge) {
-      trail[trail.size - 1].tried += 1
-      trail.push(Branch { edge })
-    } else {
-      _ = trail.pop()
-    }
-  }
+  line = "Disallow: {path}\n"
+  if @lines.size + line.size > @room { fail TooManyRules {} }
+  @lines.add(line)
+  @paths = proof_only(@paths + [path])
 }
 
 // Some servers list c++ as c%2B%2B, and crawlers needn't treat the two as the same. The base is
 // typed by whoever starts the crawl, so it may be spelled one way and the rest the other.
 fn spellings(base: [Text], names: [Text]) -> List<Text> {
+  claim hides(result, base, names)
+  claim every path in result { is_spelling_of(path, base, names) }
+
   var paths = List<Text>()
-  for start in [address.spell(base), address.spell_escaped(base)] {
-    paths.push_unique("/{start}{address.spell(names)}")
-    paths.push_unique("/{start}{address.spell_escaped(names)}")
+  for typed in Spelling.all {
+    for listed in Spelling.all {
+      paths.push_unique("/{spell(base, typed)}{spell(names, listed)}")
+    }
   }
 
   paths
 }
 
-fn add_line(edit out: Text, line: Str) {
-  out.add("{line}\n")
-  if out.size > max_bytes { fail TooManyRules {} }
+fn Rules.hide(edit self, base: [Text], names: [Text]) {
+  claim @room == old @room
+  claim if succeeds {
+    (old @paths).is_prefix_of(@paths) and hides(@paths, base, names)
+  }
+
+  claim if succeeds {
+    every path in @paths { (old @paths).has(path) or is_spelling_of(path, base, names) }
+  }
+
+  paths = spellings(base, names)
+  for at, path in paths {
+    invariant @paths == old @paths + paths[..at] and @room == old @room
+
+    @add(path)
+  }
+}
+
+fn rules_for(survey: Survey, room: Size) -> Rules {
+  claim if succeeds {
+    result.room == room and hides_every_route(result.paths, survey)
+  }
+
+  claim if succeeds {
+    every path in result.paths { is_address_of_a_route(path, survey) }
+  }
+
+  edges = survey.scan.mirror.edges
+
+  // Each edge of a route takes at least a byte of its rule.
+  routes = find_routes(survey.scan.mirror, survey.is_excluded, max_edges: room)
+    else fail TooManyRules {}
+  var rules = Rules { room }
+  for at, route in routes {
+    invariant rules.room == room
+    invariant every done in routes[..at] {
+      hides(rules.paths, survey.traffic.base, names_along(edges, done))
+    }
+
+    invariant every path in rules.paths { is_address_of_a_route(path, survey) }
+
+    names = route.map(edge => edges[edge].name)
+    prove names == names_along(edges, Walk { edges: route }.edges)
+    rules.hide(survey.traffic.base, names)
+  }
+
+  rules
 }

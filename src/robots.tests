@@ -1,4 +1,4 @@
-import ./mirror { Mirror }
+import ./mirror { Mirror, top }
 import ./samples { Sketch, mirror_of }
 import ./scan { Scan }
 import ./traffic { Traffic }
@@ -37,6 +37,13 @@ test "the rules may fill the 500 KiB that crawlers read, and not a byte more" {
   name = "n".repeat(512_000 - "User-agent: *\nDisallow: //\n".size)
   expect robots_txt(survey_of(mirror_of(["{name} -> /"]))).size == 512_000
   expect robots_txt(survey_of(mirror_of(["{name}n -> /"]))) fails TooManyRules {}
+}
+
+test "rules that are nearly all one-letter names may fill it too" {
+  deep = "d/".repeat(1000)
+  var lines = List<Text>()
+  for n in 0..253 { lines.push("{deep}{n.zero_pad(3)} -> /") }
+  expect robots_txt(survey_of(mirror_of(lines.map(line => line[..])))).size == 14 + 253 * 2016
 }
 
 test "a link with 2^70 addresses is refused" {
