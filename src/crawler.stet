@@ -1,9 +1,12 @@
 // What a crawler asks for, and what robots.txt tells it. These terms are only for claims.
-import ./address { Spelling, spelled }
-import ./mirror { Edge }
-import ./promises { Walk }
+import system
+import ./address { Spelling, spelled, spelled_name }
+import ./mirror { Edge, top }
+import ./promises { Walk, is_loop, is_walk, none_excluded }
 import ./routes { is_route }
 import ./survey { Survey }
+
+part proofs/crawler
 
 pub spec fn names_along(edges: [Edge], walk: [Int]) -> [[u8]] {
   walk.map(edge => if 0 <= edge < edges.size { edges[edge].name.bytes } else { [] })
@@ -51,4 +54,138 @@ pub spec fn is_robots_txt(text: [u8], comments: [u8], paths: [[u8]]) -> Bool {
     == comments
       + "User-agent: *\n"
       + if paths.size == 0 { "Disallow:\n" } else { rule_lines(paths) }
+}
+
+pub spec fn has_exact_rules(paths: [[u8]], survey: Survey) -> Bool {
+  hides_every_route(paths, survey) and every path in paths { is_address_of_a_route(path, survey) }
+}
+
+// RFC 9309 matches a rule as a prefix, if it has no wildcard.
+pub spec fn is_forbidden(paths: [[u8]], address: [u8]) -> Bool {
+  any path in paths { path.is_prefix_of(address) }
+}
+
+// A way that a crawler could go from the top, if there were no rules.
+pub spec fn is_crawl(edges: [Edge], walk: [Int]) -> Bool {
+  is_walk(edges, none_excluded(edges), walk) and (walk.size == 0 or edges[walk[0]].from == top)
+}
+
+// A crawler that obeys the rules never comes back to a folder that it has passed.
+pub proof fn obedient_crawls_end(
+  paths: [[u8]],
+  survey: Survey,
+  walk: [Int],
+  typed: Spelling,
+  listed: Spelling,
+) {
+  spec edges = survey.scan.mirror.edges
+
+  require has_exact_rules(paths, survey), is_crawl(edges, walk)
+  require not is_forbidden(
+    paths,
+    asked_for(survey.traffic.base, names_along(edges, walk), typed, listed),
+  )
+
+  claim is_walk(edges, survey.is_excluded, walk)
+  claim every last in 0..walk.size {
+    every first in 0..=last { edges[walk[first]].from != edges[walk[last]].to }
+  }
+
+  if walk.find_where(edge => survey.is_excluded.get(edge) == true) is some(at) {
+    spec route = Walk { edges: walk[..at + 1] }.edges
+    prove route[..at] == walk[..at]
+    prove is_route(edges, survey.is_excluded, route)
+    prove paths.has(asked_for(survey.traffic.base, names_along(edges, route), typed, listed))
+    prove names_along(edges, walk) == names_along(edges, route) + names_along(edges, walk[at + 1..])
+    spelled_join(names_along(edges, route), names_along(edges, walk[at + 1..]), listed)
+    prove asked_for(survey.traffic.base, names_along(edges, route), typed, listed)
+      .is_prefix_of(asked_for(survey.traffic.base, names_along(edges, walk), typed, listed))
+  }
+
+  prove every last in 0..walk.size {
+    every first in 0..=last { edges[walk[first]].from != edges[walk[last]].to }
+  } by {
+    prove is_walk(edges, survey.is_excluded, walk[first..last + 1])
+    prove not is_loop(edges, survey.is_excluded, Walk { edges: walk[first..last + 1] }.edges)
+  }
+}
+
+// As on any disk, no folder has two entries with the same name.
+pub spec fn has_distinct_names(edges: [Edge]) -> Bool {
+  every a in 0..edges.size {
+    every b in 0..edges.size {
+      a == b
+        or edges[a].from != edges[b].from
+        or system.unescaped_name(edges[a].name) != system.unescaped_name(edges[b].name)
+    }
+  }
+}
+
+// Where a crawler comes without crossing an excluded link, no rule hides the folder or a file in
+// it.
+pub proof fn no_other_file_is_hidden(
+  paths: [[u8]],
+  survey: Survey,
+  walk: [Int],
+  file: [u8],
+  typed: Spelling,
+  listed: Spelling,
+) {
+  spec edges = survey.scan.mirror.edges
+  spec base = survey.traffic.base
+
+  require has_exact_rules(paths, survey), has_distinct_names(edges), not file.has('/')
+  require is_crawl(edges, walk), is_walk(edges, survey.is_excluded, walk)
+
+  claim not is_forbidden(paths, asked_for(base, names_along(edges, walk), typed, listed) + file)
+
+  spec address = asked_for(base, names_along(edges, walk), typed, listed) + file
+  prove every route: Walk, rule_typed: Spelling, rule_listed: Spelling {
+    if is_route(edges, survey.is_excluded, route.edges) {
+      not asked_for(base, names_along(edges, route.edges), rule_typed, rule_listed)
+        .is_prefix_of(address)
+    }
+  } by {
+    if asked_for(base, names_along(edges, route.edges), rule_typed, rule_listed)
+        .is_prefix_of(address) {
+      prefix_has_same_names(
+        base,
+        names_along(edges, route.edges),
+        rule_typed,
+        rule_listed,
+        names_along(edges, walk),
+        typed,
+        listed,
+        file,
+      )
+      route_is_a_crawl(edges, survey.is_excluded, route.edges)
+      same_names_same_edges(edges, route.edges, walk, route.edges.size - 1)
+    }
+  }
+}
+
+// No name can put a wildcard or a comment in a rule, or begin another line.
+pub proof fn rules_are_literal(paths: [[u8]], survey: Survey) {
+  require has_exact_rules(paths, survey)
+  claim every path in paths { is_literal(path) }
+
+  prove every path in paths { is_literal(path) } by {
+    prove every route: Walk, typed: Spelling, listed: Spelling {
+      is_literal(
+        asked_for(
+          survey.traffic.base,
+          names_along(survey.scan.mirror.edges, route.edges),
+          typed,
+          listed,
+        )
+      )
+    } by {
+      spelled_is_literal(survey.traffic.base, typed)
+      spelled_is_literal(names_along(survey.scan.mirror.edges, route.edges), listed)
+    }
+  }
+}
+
+pub spec fn is_literal(path: [u8]) -> Bool {
+  every byte in path { byte is '!'..='~' and byte is not '*' | '$' | '#' | '?' }
 }

@@ -4,8 +4,8 @@
 // link open as /latest/manual/. So each link gets a rule for every address that still leads to it.
 import ./address { Spelling, spell }
 import ./crawler {
-  Paths, hides, hides_every_route, is_address_of_a_route, is_robots_txt, is_spelling_of,
-  names_along, rule_lines,
+  Paths, has_exact_rules, hides, hides_every_route, is_address_of_a_route, is_robots_txt,
+  is_spelling_of, names_along, rule_lines,
 }
 import ./promises { Walk }
 import ./routes { find_routes }
@@ -28,9 +28,7 @@ pub fn robots_txt(survey: Survey) -> Text {
   claim if succeeds { result.size <= 512_000 }
   claim if succeeds {
     any paths: Paths {
-      is_robots_txt(result, caveats(survey), paths.all)
-        and hides_every_route(paths.all, survey)
-        and every path in paths.all { is_address_of_a_route(path, survey) }
+      is_robots_txt(result, caveats(survey), paths.all) and has_exact_rules(paths.all, survey)
     }
   }
 
