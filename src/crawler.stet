@@ -1,8 +1,8 @@
 // What a crawler asks for, and what robots.txt tells it. These terms are only for claims.
 import system
 import ./address { Spelling, spelled, spelled_name }
-import ./mirror { Edge, top }
-import ./promises { Walk, is_loop, is_walk, none_excluded }
+import ./mirror { Edge, has_distinct_names }
+import ./promises { Walk, is_crawl, is_loop, is_walk }
 import ./routes { is_route }
 import ./survey { Survey }
 
@@ -65,11 +65,6 @@ pub spec fn is_forbidden(paths: [[u8]], address: [u8]) -> Bool {
   any path in paths { path.is_prefix_of(address) }
 }
 
-// A way that a crawler could go from the top, if there were no rules.
-pub spec fn is_crawl(edges: [Edge], walk: [Int]) -> Bool {
-  is_walk(edges, none_excluded(edges), walk) and (walk.size == 0 or edges[walk[0]].from == top)
-}
-
 // A crawler that obeys the rules never comes back to a folder that it has passed.
 pub proof fn obedient_crawls_end(
   paths: [[u8]],
@@ -107,17 +102,6 @@ pub proof fn obedient_crawls_end(
   } by {
     prove is_walk(edges, survey.is_excluded, walk[first..last + 1])
     prove not is_loop(edges, survey.is_excluded, Walk { edges: walk[first..last + 1] }.edges)
-  }
-}
-
-// As on any disk, no folder has two entries with the same name.
-pub spec fn has_distinct_names(edges: [Edge]) -> Bool {
-  every a in 0..edges.size {
-    every b in 0..edges.size {
-      a == b
-        or edges[a].from != edges[b].from
-        or system.unescaped_name(edges[a].name) != system.unescaped_name(edges[b].name)
-    }
   }
 }
 

@@ -1,5 +1,6 @@
 // A mirror as a crawler sees it: the real folders are the nodes, and each name that leads from one
 // to another is an edge. Folders and edges are numbered from 0, in the order that they're added.
+import system
 
 pub const top = 0  // The number of the mirror's own folder.
 
@@ -21,6 +22,17 @@ pub fn Edge.names(self) -> List<Text> {
   names
 }
 
+// As on any disk, no folder has two entries with the same name.
+pub spec fn has_distinct_names(edges: [Edge]) -> Bool {
+  every a in 0..edges.size {
+    every b in 0..edges.size {
+      a == b
+        or edges[a].from != edges[b].from
+        or system.unescaped_name(edges[a].name) != system.unescaped_name(edges[b].name)
+    }
+  }
+}
+
 pub type Mirror {
   pub readonly edges: List<Edge> = [],
   // For each folder but the top, its parent's edge to it. Folder 1 has the first.
@@ -40,6 +52,12 @@ pub type Mirror {
     edge.from <= @parent_edges.size
       and edge.to <= @parent_edges.size
       and (edge.kind is not :subfolder or edge.from < edge.to)
+  }
+
+  // The index by name has every edge, and is never stale.
+  claim every edge in @edges { @edges_by_name.has((edge.from, edge.name)) }
+  claim every key, at in @edges_by_name {
+    at < @edges.size and @edges[at].from == key.0 and @edges[at].name == key.1
   }
 
 pub fn Mirror.new() -> Mirror { Mirror {} }
@@ -67,6 +85,11 @@ pub fn Mirror.add_link(edit self, take link: Edge) {
 }
 
 pub fn Mirror.edge_named(self, folder: Int, name: Str) -> Size? {
+  claim match result {
+    some(at) => at < @edges.size and @edges[at].from == folder and @edges[at].name == name
+    none => every edge in @edges { edge.from != folder or edge.name != name }
+  }
+
   @edges_by_name.get((folder, name))
 }
 

@@ -32,6 +32,11 @@ pub spec data Walk { edges: [Int] }
 // The flags of the mirror as it stands, before any link is hidden.
 pub spec fn none_excluded(edges: [Edge]) -> [Bool] { edges.map(_ => false) }
 
+// A way that a crawler could go from the top, if there were no rules.
+pub spec fn is_crawl(edges: [Edge], walk: [Int]) -> Bool {
+  is_walk(edges, none_excluded(edges), walk) and (walk.size == 0 or edges[walk[0]].from == top)
+}
+
 pub spec fn has_loop(edges: [Edge], is_excluded: [Bool]) -> Bool {
   any walk: Walk { is_loop(edges, is_excluded, walk.edges) }
 }

@@ -1,6 +1,9 @@
 // Request counts, and the links that the requests pass through.
 import ./address { Address }
-import ./mirror { Mirror, top }
+import ./mirror { Edge, Mirror, has_distinct_names, top }
+import ./promises { Walk, is_crawl }
+
+part proofs/traffic
 
 pub table BadLine | message: LogLine {
   no_count        | "expected a count and then an address, as in \"12 /latest/app.tar\""
@@ -53,12 +56,64 @@ fn Traffic.add(edit self, mirror: Mirror, asked: Address, count: Int) {
   }
 }
 
+// The names that a visitor adds to an address along a walk.
+spec fn names_across(edges: [Edge], walk: [Int]) -> [[u8]] {
+  last = walk.last() else return []
+  edge = edges.get(last) else return []
+  before = names_across(edges, walk[..walk.size - 1]) + [edge.name.bytes]
+  if edge.kind is :link_above(way_down) { before + way_down } else { before }
+}
+
+// Whether an address begins with this way from the top, as far as the name of its last edge.
+spec fn begins_with(names: [[u8]], edges: [Edge], walk: [Int]) -> Bool {
+  is_crawl(edges, walk)
+    and walk.size > 0
+    and (
+      names_across(edges, walk[..walk.size - 1]) + [edges[walk[walk.size - 1]].name.bytes]
+    ).is_prefix_of(names)
+}
+
+spec fn passes_through(names: [[u8]], edges: [Edge], edge: Int) -> Bool {
+  any walk: Walk {
+    begins_with(names, edges, walk.edges) and walk.edges[walk.edges.size - 1] == edge
+  }
+}
+
 // Follows an address for as long as it names folders. A link that's crossed twice is listed once.
 fn links_crossed(mirror: Mirror, names: [Text]) -> List<Int> {
+  spec edges = mirror.edges
+  claim every i in 1..result.size { result[i - 1] < result[i] }
+  claim every link in result {
+    0 <= link < edges.size
+      and edges[link].kind is not :subfolder
+      and passes_through(names, edges, link)
+  }
+
+  claim if has_distinct_names(edges) {
+    every link in 0..edges.size {
+      if edges[link].kind is not :subfolder and passes_through(names, edges, link) {
+        result.has(link)
+      }
+    }
+  }
+
   var links = List<Int>(), folder: Int = top, at = 0
+  spec var walk: List<Int> = []
   while at < names.size {
+    invariant 0 <= at <= names.size and is_crawl(edges, walk) and folder == end_of(edges, walk)
+    invariant names_across(edges, walk) == names[..at]
+    invariant every link in links {
+      0 <= link < edges.size
+        and edges[link].kind is not :subfolder
+        and passes_through(names, edges, link)
+    }
+
+    invariant every edge in walk { edges[edge].kind is :subfolder or links.has(edge) }
+
     number = mirror.edge_named(folder, names[at]) else break
     edge = mirror.edges[number]
+    proof one_more_edge(names, edges, walk, at, number)
+    spec walk = walk + [Int(number)]
     at += 1
     if edge.is_link() { links.push(number) }
     if edge.kind is :link_above(way_down) {
@@ -69,6 +124,9 @@ fn links_crossed(mirror: Mirror, names: [Text]) -> List<Int> {
     folder = edge.to
   }
 
+  prove is_crawl(edges, walk) and goes_no_further(names, edges, walk)
+  prove every edge in walk { edges[edge].kind is :subfolder or links.has(edge) }
+  proof only_this_walk(names, edges, walk)
   links.sort()
   links.dedup()
   links
