@@ -26,6 +26,18 @@ pub type Traffic {
   pub readonly elsewhere: Int = 0,  // requests that aren't for an address at or below `base`
   by_address: Map<Text, Visits> = Map(),  // only the addresses that pass through a link
 }
+  // No request can count twice for a link.
+  claim every _, visits in @by_address { is_rising(visits.links) }
+
+spec fn is_rising(links: [Int]) -> Bool {
+  every i in 0..links.size {
+    every j in 0..i { links[j] < links[i] }
+  }
+}
+
+pub spec fn Traffic.requests_through(self, link: Int) -> Int {
+  @by_address.values().sum(visits => if visits.links.has(link) { visits.count } else { 0 })
+}
 
 pub fn Traffic.new(take base: List<Text>) -> Traffic { Traffic { base } }
 
@@ -50,10 +62,28 @@ pub fn Traffic.add_line(edit self, mirror: Mirror, line: [u8]) {
 }
 
 fn Traffic.add(edit self, mirror: Mirror, asked: Address, count: Int) {
-  links = links_crossed(mirror, asked.names[@base.size..])
-  if count > 0 and not links.is_empty() {
-    @by_address.get_or_insert(asked.text(), Visits { count: 0, links }).count += count
+  require count >= 0
+
+  // The request counts once for each link that it passes through, and for nothing else.
+  claim if has_distinct_names(mirror.edges) {
+    every link, edge in mirror.edges {
+      @requests_through(link)
+        == (old self).requests_through(link)
+          + if edge.kind is not :subfolder
+              and passes_through(asked.names[@base.size..], mirror.edges, link) {
+                count
+              } else {
+                0
+              }
+    }
   }
+
+  links = links_crossed(mirror, asked.names[@base.size..])
+  if count == 0 or links.is_empty() { return }
+
+  edit visits = @by_address.get_or_insert(asked.text(), Visits { count: 0, links })
+  if visits.links != links { panic("an address always passes through the same links") }
+  visits.count += count
 }
 
 // The names that a visitor adds to an address along a walk.
@@ -82,7 +112,7 @@ spec fn passes_through(names: [[u8]], edges: [Edge], edge: Int) -> Bool {
 // Follows an address for as long as it names folders. A link that's crossed twice is listed once.
 fn links_crossed(mirror: Mirror, names: [Text]) -> List<Int> {
   spec edges = mirror.edges
-  claim every i in 1..result.size { result[i - 1] < result[i] }
+  claim is_rising(result)
   claim every link in result {
     0 <= link < edges.size
       and edges[link].kind is not :subfolder
@@ -134,6 +164,9 @@ fn links_crossed(mirror: Mirror, names: [Text]) -> List<Int> {
 
 // How many requests pass through each edge, counting links only.
 pub fn Traffic.counts(self, mirror: Mirror) -> List<Int> {
+  claim result.size == mirror.edges.size
+  claim every link, count in result { count == @requests_through(link) }
+
   var counts = List.filled(mirror.edges.size, 0)
   for _, visits in @by_address {
     for link in visits.links { counts[link] += visits.count }
@@ -144,14 +177,27 @@ pub fn Traffic.counts(self, mirror: Mirror) -> List<Int> {
 
 // Has an entry for each excluded link that any request passes through.
 pub fn Traffic.usage(self, is_excluded: [Bool]) -> Map<Int, Usage> {
+  claim every link, excluded in is_excluded {
+    if excluded {
+      count_in(result, link) == @requests_through(link)
+        and is_permutation(rows_in(result, link), rows_through(@by_address.entry_list(), link))
+    }
+  }
+
+  spec entries = @by_address.entry_list()
+  spec var done = 0
   var by_link = Map<Int, Usage>()
   for address, visits in @by_address {
-    for link in visits.links {
-      if not is_excluded[link] { continue }
-      edit usage = by_link.get_or_insert(link, Usage {})
-      usage.count += visits.count
-      usage.addresses.push(AddressCount { address, count: visits.count })
+    invariant done == entries.size - _rest.size()
+    invariant every link, excluded in is_excluded {
+      if excluded {
+        count_in(by_link, link) == rows_in(by_link, link).sum(row => row.count)
+          and rows_in(by_link, link) == rows_through(entries[..done], link)
+      }
     }
+
+    add_row(edit by_link, AddressCount { address, count: visits.count }, visits.links, is_excluded)
+    spec done += 1
   }
 
   for _, edit usage in by_link {
@@ -161,8 +207,58 @@ pub fn Traffic.usage(self, is_excluded: [Bool]) -> Map<Int, Usage> {
   by_link
 }
 
+fn add_row(edit by_link: Map<Int, Usage>, row: AddressCount, links: [Int], is_excluded: [Bool]) {
+  proved require is_rising(links)
+  claim every link, excluded in is_excluded {
+    if excluded {
+      count_in(by_link, link)
+          == count_in(old by_link, link) + (if links.has(link) { row.count } else { 0 })
+        and rows_in(by_link, link)
+          == rows_in(old by_link, link) + if links.has(link) { [row] } else { [] }
+    }
+  }
+
+  for at, crossed in links {
+    invariant every link, excluded in is_excluded {
+      if excluded {
+        count_in(by_link, link)
+            == count_in(old by_link, link) + (if links[..at].has(link) { row.count } else { 0 })
+          and rows_in(by_link, link)
+            == rows_in(old by_link, link) + if links[..at].has(link) { [row] } else { [] }
+      }
+    }
+
+    if not is_excluded[crossed] { continue }
+    edit usage = by_link.get_or_insert(crossed, Usage {})
+    usage.count += row.count
+    usage.addresses.push(row)
+  }
+}
+
+spec fn count_in(by_link: Map<Int, Usage>, link: Int) -> Int {
+  if by_link.get(link) is some(usage) { usage.count } else { 0 }
+}
+
+spec fn rows_in(by_link: Map<Int, Usage>, link: Int) -> [AddressCount] {
+  if by_link.get(link) is some(usage) { usage.addresses } else { [] }
+}
+
+spec fn rows_through(entries: [MapEntry<Text, Visits>], link: Int) -> [AddressCount] {
+  entries
+    .filter(entry => entry.value.links.has(link))
+    .map(entry => AddressCount { address: entry.key, count: entry.value.count })
+}
+
 // A request that passes through several excluded links counts once.
 pub fn Traffic.affected(self, is_excluded: [Bool]) -> Int {
+  claim result
+    == @by_address.values()
+      .sum(visits => if (any link in visits.links { is_excluded.get(link) == true }) {
+        visits.count
+      } else {
+        0
+      })
+
   var affected = 0
   for _, visits in @by_address {
     if visits.links.any(link => is_excluded[link]) { affected += visits.count }
