@@ -51,6 +51,23 @@ fn read_counts(take reader: io.Reader, mirror: Mirror, edit traffic: Traffic) {
 }
 
 fn run(options: Options, take base: List<Text>) -> Outcome {
+  // So what's proved of the two texts is true of the output, for the mirror that was scanned.
+  claim if succeeds and options.robots {
+    any robots_txt(_) returned text { io.printed() == text.bytes }
+  }
+
+  claim if succeeds and not options.robots {
+    any report(_, _) returned text { io.printed() == text.bytes }
+  }
+
+  claim before robots_txt(shown) {
+    any scan(_) returned found { identical(shown.scan, found) }
+  }
+
+  claim before report(shown, _) {
+    any scan(_) returned found { identical(shown.scan, found) }
+  }
+
   // The counts are opened first, so that a mistyped name doesn't waste a long scan.
   counts: io.Reader? = if options.counts is some(file) {
     io.reader_or_stdin(file.path())
