@@ -102,6 +102,27 @@ test "a mirror that's partly unreadable isn't called free of loops" with scenari
   })
 }
 
+test "each unreadable place and each link that leads out is named" with scenarios {
+  stdout = """
+    Surveyed 1 folder and 0 folder links.
+    INCOMPLETE: 2 places couldn't be read, so there may be loops that aren't shown.
+
+    Not surveyed, because they lead out of the mirror:
+      /a/ -> /tmp
+      /b/ -> /tmp
+
+    """
+  stderr = """
+    linktraps: not surveyed: "m/docs": access is denied
+    linktraps: not surveyed: "m/releases": access is denied
+
+    """
+  with_mirror([("a", "/tmp"), ("b", "/tmp")], () => {
+    main_host().edit_disk(disk => { disk.denied = ["m/docs", "m/releases"] })
+    expect run_command("m") == CommandResult { exit_code: 3, stdout, stderr }
+  })
+}
+
 test "a loop that was found doesn't hide that the survey is incomplete" with scenarios {
   report = """
     Surveyed 3 folders and 1 folder link.

@@ -74,3 +74,24 @@ test "what can't be read is a gap, and the rest is still surveyed" {
   expect found.links() == ["open/up -> /"]
   expect found.gaps.size == 2 and found.gaps[0].reason is :denied
 }
+
+test "hidden folders and deep ones are surveyed too" {
+  deep = "d/".repeat(200)
+  make(["m/.cache", "m/.cache/.up -> ..", "m/{deep}", "m/{deep}top -> /here/m"])
+  found = scan("m")
+  expect found.links() == [".cache/.up -> /", "{deep}top -> /"] and found.gaps.is_empty()
+}
+
+test "whichever call the disk fails, the scan is whole or says that it isn't" {
+  make(["m/a/b", "m/c", "m/a/b/on -> ../../c", "m/c/back -> ../a", "m/out -> /tmp", "m/up -> .."])
+  calls_before = each(0..=40)
+  Fs.failing_calls = [calls_before]
+  found = scan("m") catch _ { return }
+  is_whole = found.mirror.folder_count() == 4
+    and found.links() == ["a/b/on -> /c", "c/back -> /a", "up/m -> /"]
+    and found.outside_links.size == 1
+  expect is_whole == found.gaps.is_empty()
+
+  // The last run meets no fault, so each of the scan's calls has had its turn.
+  if calls_before == 40 { expect is_whole and not Fs.failing_calls.is_empty() }
+}

@@ -25,6 +25,14 @@ expect_exit 0 "$PROGRAM" m
 expect_text out 'Surveyed 2 folders and 1 folder link.'
 expect_text out "/elsewhere/ -> $(pwd -P)/other"
 
+# The name of a folder outside can't add a line to the report.
+forged=$(printf 'x\nThey make no loop.')
+mkdir -p trick "$forged"
+ln -s "../$forged" trick/out
+ln -s . trick/self
+expect_exit 1 "$PROGRAM" trick
+if grep -q '^They make no loop' out; then echo "a name forged a line"; exit 1; fi
+
 expect_exit 2 "$PROGRAM" missing
 expect_text err 'no such file or folder'
 

@@ -1,0 +1,45 @@
+#!/usr/bin/env python3
+# Links at Linux's limit of 4,095 bytes for a path. A loop is found, or the survey is incomplete.
+import os, subprocess
+
+HERE = os.getcwdb()
+
+
+# Makes folders below the working one until `name` there has a path of this size, and goes there.
+def descend(name, size):
+    while (left := size - len(os.getcwdb() + b"/" + name)) > 0:
+        # A byte that isn't UTF-8 takes four in the program's text, but Linux counts it as one.
+        folder = b"\xff" * (200 if left > 250 else left - 1)
+        os.mkdir(folder)
+        os.chdir(folder)
+
+
+def start_mirror():
+    os.chdir(HERE)
+    subprocess.run(["rm", "-rf", "m"], check=True)
+    os.mkdir("m")
+    os.chdir("m")
+
+
+def exit_code():
+    run = subprocess.run([os.environ["PROGRAM"], "m"], cwd=HERE, capture_output=True, timeout=60)
+    assert (b"INCOMPLETE" in run.stdout) == (b"not surveyed" in run.stderr) == (run.returncode == 3)
+    return run.returncode
+
+
+# A link to itself leads nowhere, but Linux's error is of the same kind as for a path that's too long.
+for size, target, expected in [(4095, ".", 1), (4096, ".", 3), (4095, "up", 0), (4096, "up", 3)]:
+    start_mirror()
+    descend(b"up", size)
+    os.symlink(target, "up")
+    assert exit_code() == expected, (size, target)
+
+# This link's own path fits, and that of the folder behind it doesn't.
+start_mirror()
+descend(b"in", 4095)
+os.mkdir("d" * 200)
+os.symlink("d" * 200, "in")
+assert exit_code() == 3
+
+os.chdir(HERE)
+subprocess.run(["rm", "-rf", "m"], check=True)
