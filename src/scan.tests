@@ -95,3 +95,9 @@ test "whichever call the disk fails, the scan is whole or says that it isn't" {
   // The last run meets no fault, so each of the scan's calls has had its turn.
   if calls_before == 40 { expect is_whole and not Fs.failing_calls.is_empty() }
 }
+
+test "a folder that can be listed but not entered is a gap" {
+  make(["m/closed", each("m/closed/inner", "m/closed/up -> ..")])
+  file_details.chmod("m/closed", 0o400)
+  expect scan("m").gaps.map(gap => gap.reason) == [:denied]
+}
