@@ -88,11 +88,7 @@ pub proof fn obedient_crawls_end(
 
   if walk.find_where(edge => survey.is_excluded.get(edge) == true) is some(at) {
     spec route = Walk { edges: walk[..at + 1] }.edges
-    prove route[..at] == walk[..at]
-    prove is_route(edges, survey.is_excluded, route)
     prove paths.has(asked_for(survey.traffic.base, names_along(edges, route), typed, listed))
-    prove names_along(edges, walk) == names_along(edges, route) + names_along(edges, walk[at + 1..])
-    spelled_join(names_along(edges, route), names_along(edges, walk[at + 1..]), listed)
     prove asked_for(survey.traffic.base, names_along(edges, route), typed, listed)
       .is_prefix_of(asked_for(survey.traffic.base, names_along(edges, walk), typed, listed))
   }
@@ -100,7 +96,6 @@ pub proof fn obedient_crawls_end(
   prove every last in 0..walk.size {
     every first in 0..=last { edges[walk[first]].from != edges[walk[last]].to }
   } by {
-    prove is_walk(edges, survey.is_excluded, walk[first..last + 1])
     prove not is_loop(edges, survey.is_excluded, Walk { edges: walk[first..last + 1] }.edges)
   }
 }
@@ -142,7 +137,6 @@ pub proof fn no_other_file_is_hidden(
         listed,
         file,
       )
-      route_is_a_crawl(edges, survey.is_excluded, route.edges)
       same_names_same_edges(edges, route.edges, walk, route.edges.size - 1)
     }
   }
@@ -165,7 +159,6 @@ pub proof fn rules_are_literal(paths: [[u8]], survey: Survey) {
       )
     } by {
       spelled_is_literal(survey.traffic.base, typed)
-      spelled_is_literal(names_along(survey.scan.mirror.edges, route.edges), listed)
     }
   }
 }

@@ -191,7 +191,6 @@ fn loops_once_restored(edges: [Edge], is_excluded: [Bool], restored: Int, walk: 
 
   if not is_circle(edges, walk) { return false }
   if not walk.all(edge => edge == restored or not is_excluded[edge]) { return false }
-  prove is_loop(edges, is_excluded.with_item_at(restored, false), Walk { edges: walk }.edges)
   true
 }
 

@@ -3,7 +3,7 @@
 import graph
 import ./maze { Maze }
 import ./mirror { Edge, Mirror }
-import ./promises { Walk, has_loop, is_circle, is_loop, is_walk, keeps_promises, none_excluded }
+import ./promises { Walk, is_circle, is_loop, is_walk, keeps_promises, none_excluded }
 
 part proofs/regions
 
@@ -55,7 +55,6 @@ pub fn find_regions(mirror: Mirror) -> List<Region> {
 
   var regions = List<Region>()
   for component, links in links_by_component {
-    invariant every region in regions { has_example(region, mirror.edges) }
     invariant every label, inner in links_by_component {
       _rest.has(label) or any region in regions { region.links == inner }
     }
@@ -96,8 +95,6 @@ fn inner_links(edges: [Edge], labels: [u32]) -> Map<u32, List<Int>> {
 
   var by_label = Map<u32, List<Int>>()
   for at, edge in edges {
-    invariant every done in 0..at { lists_inner_link(by_label, edges, labels, done) }
-
     if edge.is_link() and labels[edge.from] == labels[edge.to] {
       by_label.get_or_insert(labels[edge.from], []).push(at)
     }
@@ -121,30 +118,5 @@ pub proof fn exclusions_are_in_regions(mirror: Mirror, regions: [Region], is_exc
     if is_excluded[link] {
       any region in regions { region.links.has(link) }
     }
-  }
-
-  prove every link in 0..is_excluded.size {
-    if is_excluded[link] {
-      any region in regions { region.links.has(link) }
-    }
-  } by {
-    prove every walk: Walk {
-      if is_loop(mirror.edges, is_excluded.with_item_at(link, false), walk.edges) {
-        any region in regions { region.links.has(link) }
-      }
-    } by {
-      prove not is_loop(mirror.edges, is_excluded, walk.edges)
-      prove walk.edges.has(link)
-      prove is_loop(mirror.edges, none_excluded(mirror.edges), walk.edges)
-    }
-  }
-}
-
-pub proof fn regions_mean_loops(edges: [Edge], regions: [Region]) {
-  require covers_every_loop(regions, edges)
-  claim (regions.size > 0) == has_loop(edges, none_excluded(edges))
-
-  if regions.size > 0 {
-    prove is_loop(edges, none_excluded(edges), Walk { edges: regions[0].example }.edges)
   }
 }

@@ -66,11 +66,7 @@ fn exclusion_parts(
   }
 
   var parts = List<Text>()
-  for at, link in region.links {
-    invariant every done in region.links[..at] {
-      if survey.is_excluded.get(done) == true { parts.has(exclusion_line(survey, done)) }
-    }
-
+  for link in region.links {
     if not survey.is_excluded[link] { continue }
     parts.push(exclusion_line(survey, link))
     if style.has_counts {

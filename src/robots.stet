@@ -34,9 +34,7 @@ pub fn robots_txt(survey: Survey) -> Text {
 
   heading = caveats(survey) + "User-agent: *\n"
   rules = rules_for(survey, room: max_bytes - heading.size)
-  text = heading + if rules.lines.is_empty() { "Disallow:\n" } else { rules.lines }
-  prove is_robots_txt(text, caveats(survey), Paths { all: rules.paths }.all)
-  text
+  heading + if rules.lines.is_empty() { "Disallow:\n" } else { rules.lines }
 }
 
 fn caveats(survey: Survey) -> Text {
@@ -94,11 +92,7 @@ fn Rules.hide(edit self, base: [Text], names: [Text]) {
   }
 
   paths = spellings(base, names)
-  for at, path in paths {
-    invariant @paths == old @paths + paths[..at] and @room == old @room
-
-    @add(path)
-  }
+  for path in paths { @add(path) }
 }
 
 fn rules_for(survey: Survey, room: Size) -> Rules {
@@ -117,12 +111,9 @@ fn rules_for(survey: Survey, room: Size) -> Rules {
     else fail TooManyRules {}
   var rules = Rules { room }
   for at, route in routes {
-    invariant rules.room == room
     invariant every done in routes[..at] {
       hides(rules.paths, survey.traffic.base, names_along(edges, done))
     }
-
-    invariant every path in rules.paths { is_address_of_a_route(path, survey) }
 
     names = route.map(edge => edges[edge].name)
     prove names == names_along(edges, Walk { edges: route }.edges)

@@ -25,20 +25,12 @@ pub fn find_routes(mirror: Mirror, is_excluded: [Bool], max_edges: Size) -> List
   ways_in = open_ways_in(mirror, is_excluded)
   var routes = List<List<Int>>(), edge_count = 0
   for link in 0..edges.size {
-    invariant every route in routes { is_route(edges, is_excluded, route) }
-    invariant every route: Walk {
-      if is_route(edges, is_excluded, route.edges) and route.edges[route.edges.size - 1] < link {
-        routes.has(route.edges)
-      }
-    }
-
     if not is_excluded[link] { continue }
 
     // Walks back from the link in every way. The open edges have no loop, so each ends at the top.
     var trail: List<Branch> = [Branch { edge: link }]
     while trail.last() is some(branch) {
-      invariant is_trail(edges, is_excluded, trail)
-      invariant every route in routes { is_route(edges, is_excluded, route) }
+      // Each route to this link or an earlier one has been found, or the search will come to it.
       invariant every route: Walk {
         if is_route(edges, is_excluded, route.edges) and route.edges[route.edges.size - 1] <= link {
           routes.has(route.edges) or is_ahead(edges, ways_in, trail, route.edges)
@@ -65,8 +57,6 @@ fn open_ways_in(mirror: Mirror, is_excluded: [Bool]) -> List<List<Int>> {
 
   var ways_in = List.filled(mirror.folder_count(), List<Int>())
   for at, edge in mirror.edges {
-    invariant lists_ways_in(mirror.edges, is_excluded, ways_in, at)
-
     if not is_excluded[at] { ways_in[edge.to].push(at) }
   }
 
@@ -106,7 +96,6 @@ fn advance(edit trail: List<Branch>, edges: [Edge], is_excluded: [Bool], ways_in
     _ = trail.pop()
   }
 
-  prove is_next(edges, ways_in, before, trail)
   prove every route: Walk {
     if is_route(edges, is_excluded, route.edges) and is_ahead(edges, ways_in, before, route.edges) {
       is_ahead(edges, ways_in, trail, route.edges)

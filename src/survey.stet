@@ -2,9 +2,7 @@
 import ./address
 import ./choose { choose }
 import ./promises { has_loop, keeps_promises, none_excluded }
-import ./regions {
-  Region, covers_every_loop, exclusions_are_in_regions, find_regions, regions_mean_loops,
-}
+import ./regions { Region, covers_every_loop, exclusions_are_in_regions, find_regions }
 import ./scan { Scan }
 import ./traffic { Traffic }
 
@@ -16,6 +14,8 @@ pub type Survey {
 }
   // So no output can be made from exclusions that break a promise.
   claim keeps_promises(@scan.mirror, @is_excluded)
+
+  // Nor from regions that leave out a loop or an exclusion.
   claim covers_every_loop(@regions, @scan.mirror.edges)
   claim (@regions.size > 0) == has_loop(@scan.mirror.edges, none_excluded(@scan.mirror.edges))
   claim every link in 0..@is_excluded.size {
@@ -27,7 +27,6 @@ pub type Survey {
 pub fn Survey.new(take scan: Scan, take traffic: Traffic) -> Survey {
   regions = find_regions(scan.mirror)
   is_excluded = choose(scan.mirror, regions, traffic.counts(scan.mirror))
-  proof regions_mean_loops(scan.mirror.edges, regions)
   proof exclusions_are_in_regions(scan.mirror, regions, is_excluded)
   Survey { scan, traffic, regions, is_excluded }
 }

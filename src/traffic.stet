@@ -131,14 +131,14 @@ fn links_crossed(mirror: Mirror, names: [Text]) -> List<Int> {
   spec var walk: List<Int> = []
   while at < names.size {
     invariant 0 <= at <= names.size and is_crawl(edges, walk) and folder == end_of(edges, walk)
+
+    // The walk so far accounts for all the names that have been read.
     invariant names_across(edges, walk) == names[..at]
     invariant every link in links {
       0 <= link < edges.size
         and edges[link].kind is not :subfolder
         and passes_through(names, edges, link)
     }
-
-    invariant every edge in walk { edges[edge].kind is :subfolder or links.has(edge) }
 
     number = mirror.edge_named(folder, names[at]) else break
     edge = mirror.edges[number]
@@ -154,7 +154,6 @@ fn links_crossed(mirror: Mirror, names: [Text]) -> List<Int> {
     folder = edge.to
   }
 
-  prove is_crawl(edges, walk) and goes_no_further(names, edges, walk)
   prove every edge in walk { edges[edge].kind is :subfolder or links.has(edge) }
   proof only_this_walk(names, edges, walk)
   links.sort()

@@ -1,17 +1,11 @@
 part of crawler
 
-proof fn spelled_join(first: [[u8]], rest: [[u8]], spelling: Spelling) {
-  claim spelled(first + rest, spelling) == spelled(first, spelling) + spelled(rest, spelling)
-}
-
 proof fn spelled_first(names: [[u8]], spelling: Spelling) {
   require names.size > 0
   claim spelled(names, spelling)
     == spelled_name(names[0], spelling) + "/" + spelled(names[1..], spelling)
 
   prove names == [names[0]] + names[1..]
-
-  spelled_join([names[0]], names[1..], spelling)
 }
 
 // A spelled name has no slash, and can be read back.
@@ -23,16 +17,6 @@ proof fn names_read_back(name: [u8], spelling: Spelling) {
 proof fn first_segments_match(a: [u8], after_a: [u8], b: [u8], after_b: [u8]) {
   require not a.has('/'), not b.has('/'), (a + "/" + after_a).is_prefix_of(b + "/" + after_b)
   claim a == b and after_a.is_prefix_of(after_b)
-
-  spec short = a + "/" + after_a
-  spec long = b + "/" + after_b
-  prove every i in 0..short.size { short[i] == long[i] }
-  prove short[a.size] == '/' and long[b.size] == '/'
-  prove a.size == b.size
-  prove every i in 0..a.size { a[i] == short[i] and b[i] == long[i] }
-  prove every i in 0..after_a.size {
-    after_a[i] == short[a.size + 1 + i] and after_b[i] == long[a.size + 1 + i]
-  }
 }
 
 // Whether the names of `short` stand for the same bytes as the first ones of `long`.
@@ -49,9 +33,6 @@ proof fn bases_cancel(base: [[u8]], a: Spelling, after_a: [u8], b: Spelling, aft
 
   if base.size > 0 {
     spelled_first(base, a)
-    spelled_first(base, b)
-    names_read_back(base[0], a)
-    names_read_back(base[0], b)
     first_segments_match(
       spelled_name(base[0], a),
       spelled(base[1..], a) + after_a,
@@ -70,20 +51,10 @@ proof fn names_match(short: [[u8]], a: Spelling, long: [[u8]], b: Spelling, file
   if short.size > 0 {
     spelled_first(short, a)
     prove spelled(short, a)[spelled_name(short[0], a).size] == '/'
-    prove long.size > 0
     spelled_first(long, b)
     names_read_back(short[0], a)
     names_read_back(long[0], b)
-    first_segments_match(
-      spelled_name(short[0], a),
-      spelled(short[1..], a),
-      spelled_name(long[0], b),
-      spelled(long[1..], b) + file,
-    )
     names_match(short[1..], a, long[1..], b, file)
-    prove every i in 1..short.size {
-      short[i] == short[1..][i - 1] and long[i] == long[1..][i - 1]
-    }
   }
 }
 
@@ -102,21 +73,8 @@ proof fn prefix_has_same_names(
     .is_prefix_of(asked_for(base, names, typed, listed) + file)
   claim begins_names(rule, names)
 
-  first_segments_match(
-    [],
-    spelled(base, rule_typed) + spelled(rule, rule_listed),
-    [],
-    spelled(base, typed) + (spelled(names, listed) + file),
-  )
   bases_cancel(base, rule_typed, spelled(rule, rule_listed), typed, spelled(names, listed) + file)
   names_match(rule, rule_listed, names, listed, file)
-}
-
-proof fn route_is_a_crawl(edges: [Edge], is_excluded: [Bool], route: [Int]) {
-  require is_route(edges, is_excluded, route)
-  claim is_crawl(edges, route)
-
-  prove every i in 0..route.size - 1 { route[i] == route[..route.size - 1][i] }
 }
 
 proof fn same_names_same_edges(edges: [Edge], short: [Int], long: [Int], step: Int) {
@@ -129,8 +87,6 @@ proof fn same_names_same_edges(edges: [Edge], short: [Int], long: [Int], step: I
   decreases step
 
   if step > 0 { same_names_same_edges(edges, short, long, step - 1) }
-  prove names_along(edges, short)[step] == edges[short[step]].name
-  prove names_along(edges, long)[step] == edges[long[step]].name
 }
 
 proof fn spelled_is_literal(names: [[u8]], spelling: Spelling) {

@@ -17,15 +17,6 @@ proof fn walk_never_climbs(edges: [Edge], labels: [u32], walk: [Int], first: Int
   if first < last { walk_never_climbs(edges, labels, walk, first, last - 1) }
 }
 
-proof fn subfolders_lead_on(mirror: Mirror, walk: [Int], last: Int) {
-  require is_walk(mirror.edges, none_excluded(mirror.edges), walk), 0 <= last < walk.size
-  require every edge in walk { mirror.edges[edge].kind is :subfolder }
-  claim mirror.edges[walk[0]].from < mirror.edges[walk[last]].to
-  decreases last
-
-  if last > 0 { subfolders_lead_on(mirror, walk, last - 1) }
-}
-
 // A loop comes back to the label that it left, so it has that label all the way around.
 proof fn loop_is_in_a_component(
   mirror: Mirror,
@@ -45,11 +36,6 @@ proof fn loop_is_in_a_component(
       and labels[mirror.edges[walk[i]].to] == label
       and lists_inner_link(by_label, mirror.edges, labels, walk[i])
   } by {
-    walk_never_climbs(mirror.edges, labels, walk, 0, i)
     walk_never_climbs(mirror.edges, labels, walk, i, walk.size - 1)
-  }
-
-  if every edge in walk { mirror.edges[edge].kind is :subfolder } {
-    subfolders_lead_on(mirror, walk, walk.size - 1)
   }
 }

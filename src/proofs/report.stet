@@ -8,11 +8,5 @@ proof fn joined_has_each_part(parts: [[u8]]) {
     spec before = parts[..parts.size - 1].join("")
     joined_has_each_part(parts[..parts.size - 1])
     prove parts.join("") == before + parts[parts.size - 1]
-    prove appears_at(parts.join(""), parts[parts.size - 1], before.size)
-    prove every part in parts[..parts.size - 1] { parts.join("").contains(part) } by {
-      prove every at in 0..=before.size {
-        if appears_at(before, part, at) { appears_at(parts.join(""), part, at) }
-      }
-    }
   }
 }

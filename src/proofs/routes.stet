@@ -82,41 +82,4 @@ proof fn no_route_is_skipped(
   require is_next(edges, ways_in, before, after), is_ahead(edges, ways_in, before, route)
   claim is_ahead(edges, ways_in, after, route)
     or (route.size == before.size and agrees(before, route, before.size - 1))
-
-  prove every depth in 0..before.size {
-    if waits_at(edges, ways_in, before, route, depth) and route.size > depth + 1 {
-      is_ahead(edges, ways_in, after, route)
-    }
-  } by {
-    if not waits_at(edges, ways_in, after, route, depth) {
-      prove depth == before.size - 1 and after.size == depth + 2
-      prove agrees(after, route, depth + 1)
-      a_new_branch_waits(edges, is_excluded, ways_in, after, route)
-    }
-  }
-}
-
-// Nothing has been tried from the trail's last edge, so every route that ends this way is ahead.
-proof fn a_new_branch_waits(
-  edges: [Edge],
-  is_excluded: [Bool],
-  ways_in: [List<Int>],
-  trail: [Branch],
-  route: [Int],
-) {
-  require lists_ways_in(edges, is_excluded, ways_in, edges.size),
-    is_route(edges, is_excluded, route)
-  require trail.size > 0, trail[trail.size - 1].tried == 0, agrees(trail, route, trail.size - 1)
-  claim is_ahead(edges, ways_in, trail, route)
-
-  spec at = route.size - trail.size
-  prove route[at] == trail[trail.size - 1].edge
-  if at > 0 {
-    prove route[..route.size - 1][at - 1] == route[at - 1]
-    prove 0 <= route[at - 1] < edges.size and not is_excluded[route[at - 1]]
-    prove 0 <= route[at] < edges.size and edges[route[at - 1]].to == edges[route[at]].from
-    prove ways_in[edges[route[at]].from].has(route[at - 1])
-  }
-
-  prove waits_at(edges, ways_in, trail, route, trail.size - 1)
 }

@@ -22,10 +22,6 @@ proof fn one_more_edge(names: [[u8]], edges: [Edge], walk: [Int], at: Int, edge:
   claim begins_with(names, edges, walk + [edge]) and passes_through(names, edges, edge)
   claim names_across(edges, walk + [edge])
     == names[..at + 1] + if edges[edge].kind is :link_above(way_down) { way_down } else { [] }
-
-  prove (walk + [edge])[..walk.size] == walk
-  prove names[..at] + [names[at]] == names[..at + 1]
-  prove begins_with(names, edges, Walk { edges: walk + [edge] }.edges)
 }
 
 // An address that begins with a walk begins with each start of it.
@@ -34,13 +30,7 @@ proof fn begins_with_start(names: [[u8]], edges: [Edge], walk: [Int], size: Int)
   claim begins_with(names, edges, walk[..size])
   decreases walk.size - size
 
-  if size < walk.size {
-    begins_with_start(names, edges, walk, size + 1)
-    prove walk[..size + 1][..size] == walk[..size]
-    prove (
-      names_across(edges, walk[..size][..size - 1]) + [edges[walk[size - 1]].name.bytes]
-    ).is_prefix_of(names_across(edges, walk[..size]))
-  }
+  if size < walk.size { begins_with_start(names, edges, walk, size + 1) }
 }
 
 // With distinct names, an address has only one way to go at each folder.
@@ -53,21 +43,9 @@ proof fn walks_agree(names: [[u8]], edges: [Edge], longest: [Int], walk: [Int], 
   decreases size
 
   if size > 0 {
-    spec shared = walk[..size - 1]
-    spec at = names_across(edges, shared).size
     walks_agree(names, edges, longest, walk, size - 1)
     begins_with_start(names, edges, walk, size)
-    prove walk[..size][..size - 1] == shared
-    prove (names_across(edges, shared) + [edges[walk[size - 1]].name.bytes]).is_prefix_of(names)
-    prove edges[walk[size - 1]].from == end_of(edges, shared)
-    prove shared != longest
     begins_with_start(names, edges, longest, size)
-    prove longest[..size][..size - 1] == shared
-    prove at < names.size
-      and names[at] == edges[walk[size - 1]].name
-      and names[at] == edges[longest[size - 1]].name
-    prove edges[longest[size - 1]].from == end_of(edges, shared)
-    prove walk[size - 1] == longest[size - 1]
   }
 }
 
