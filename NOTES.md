@@ -17,6 +17,9 @@
 5. Every region with a loop is shown, with an endless path that really works.
 6. The requests shown for an exclusion are exactly those that pass through that link.
 7. The survey changes nothing, and never calls a mirror free of loops if it couldn't read all of it.
+   It then exits with 3, even if it found loops.
+8. A crawler that obeys the `--robots` rules is kept from the excluded links, by every address, and
+   from nothing else. The rules are printed whole or not at all.
 
 ## Other rules that a user would notice
 - The choice aims for the least sum of the excluded links' requests, in which a request through two
@@ -27,7 +30,7 @@
   point at each other are ignored. A path is called endless though Linux gives up after 40 links.
 - Mount points are entered. Folders are told apart by real path, so a bind mount is its own folder.
 - A link that can't be resolved for lack of permission, or whose own path is over 4,095 bytes, makes
-  the survey incomplete. Each such place is named on standard error.
+  the survey incomplete, as does one to a folder whose path is. Each such place is named on standard error.
 - Addresses are printed percent-encoded. In the counts, the host and query are dropped, escapes are
   decoded, `.` and `..` are resolved, and equal addresses are added up.
 - A request counts once for each link that it crosses, even if it went around a loop or its file is

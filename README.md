@@ -59,22 +59,50 @@ A mirror of 200,000 folders and a million files and links took 4 s and 75 MB. A 
 
 ## How sure it is
 
-**Checked on every run, by a check that's proved.** Before anything is printed, the exclusions are
-checked against the surveyed graph. It's proved (src/promises.stet) that they pass only if:
+Every proof is about the graph that the scan made. That it matches the disk is only tested.
+
+**Checked on every run, by checks that are proved.** Before anything is printed, the exclusions and
+the regions are checked against the graph. It's proved (src/promises.stet, src/regions.stet) that
+they pass only if:
 - no loop remains,
 - every real folder can still be reached from the top, and so can the files in it,
-- only symbolic links are excluded, and
-- restoring any one of them brings a loop back.
+- only symbolic links are excluded,
+- restoring any one of them brings a loop back, and
+- each loop lies within a region, and each region's example is a real loop through one of its links.
 
-The program would stop with a panic sooner than print a choice that failed. That it always finds one
-that passes is only tested.
+The program would stop with a panic sooner than print what failed. That it always finds something
+that passes is only tested, and so is that two regions are never shown as one.
+
+**Proved:**
+- **The exit code** (src/main.stet). A survey ends with 0 or 1 only if the scan met nothing that it
+  couldn't read, and then with 1 exactly when there's a loop. That the scan notices all that it
+  couldn't read is only tested, by failing each of its disk calls in turn.
+- **The robots.txt rules** (src/robots.stet, src/crawler.stet), as they're printed. Each address that
+  still leads to an excluded link has a rule, in both spellings, and there's no other rule. So a
+  crawler that starts at the top and obeys them never comes back to a folder on its own path, and
+  they hide no folder or file that it reaches without an excluded link. No name can put a wildcard or
+  a new line in a rule, and the text is at most 500 KiB. It's only tested that rules which fit are
+  never refused, and what the comments above them say. A server that spells names in a third way
+  isn't covered, and nor is a crawl that starts further down with a differently spelled address.
+- **The report leaves out no region and no exclusion** (src/report.stet). What their lines say,
+  including how an endless path is written as an address, is only tested, and so is that no other
+  link is listed.
+- **The requests** (src/traffic.stet). Once a line of the counts has been read as an address, it
+  counts once for each link that it passes through, and for no other. The total and the addresses
+  for each exclusion, and the number affected, are worked out from exactly those. Reading the lines,
+  merging the spellings of an address, and ranking and printing the results are only tested.
+
+The proofs that nothing else is hidden and that requests are counted rightly suppose that no folder
+has two entries with the same name.
 
 **Only tested:**
-- That the graph matches the disk, and that the report lists the exclusions that were checked. Both
-  are compared with an independent model on random trees.
-- The regions, the endless paths and the request counts.
+- All that's marked so above. On 450 random real trees, test/random_trees.py compares the report with
+  an independent model, and crawls the tree by its robots.txt. One test has wget crawl a served
+  mirror with and without the rules.
 - That the excluded links are little used. For a region with up to 12 links to choose among, the
   choice is the best there is. A larger one gets a heuristic, which may miss the best.
-- The robots.txt rules. One test has wget crawl a served mirror with and without them.
+
+**Not tested:** mount points, and a mirror that changes during the survey. Permissions are tested on
+a simulated disk alone.
 
 **Enforced at run time:** the program can't write a file, start a program or use the network.
