@@ -30,7 +30,8 @@
   point at each other are ignored. A path is called endless though Linux gives up after 40 links.
 - Mount points are entered. Folders are told apart by real path, so a bind mount is its own folder.
 - A link that can't be resolved for lack of permission, or whose own path is over 4,095 bytes, makes
-  the survey incomplete, as does one to a folder whose path is. Each such place is named on standard error.
+  the survey incomplete. So does a link to a folder whose real path is that long. Each such place is
+  named on standard error.
 - Addresses are printed percent-encoded. In the counts, the host and query are dropped, escapes are
   decoded, `.` and `..` are resolved, and equal addresses are added up.
 - A request counts once for each link that it crosses, even if it went around a loop or its file is

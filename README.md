@@ -90,7 +90,8 @@ that passes is only tested, and so is that two regions are never shown as one.
 - **The requests** (src/traffic.stet). Once a line of the counts has been read as an address, it
   counts once for each link that it passes through, and for no other. The total and the addresses
   for each exclusion, and the number affected, are worked out from exactly those. Reading the lines,
-  merging the spellings of an address, and ranking and printing the results are only tested.
+  matching `--base`, merging the spellings of an address, and ranking and printing the results are
+  only tested.
 
 The proofs that nothing else is hidden and that requests are counted rightly suppose that no folder
 has two entries with the same name.
