@@ -1,5 +1,6 @@
 // These tests run the real main on a simulated machine.
 import file_details
+import sim
 import system { Disk, Fs }
 import unix { FileControl, FileInfo }
 import server/scenarios { CommandResult, main_host, run_command }
@@ -147,6 +148,36 @@ test "a loop that was found doesn't hide that the survey is incomplete" with sce
     main_host().edit_disk(disk => { disk.denied = ["m/docs"] })
     expect run_command("m") == CommandResult { exit_code: 3, stdout: report, stderr }
     expect run_command("m --robots") == CommandResult { exit_code: 3, stdout: rules, stderr }
+  })
+}
+
+fn rename(from: Str, to: Str) {
+  main_host().edit_disk(disk => {
+    with Fs, Disk, FileInfo, FileControl = edit disk {
+      file_details.with_parent(system.any_path(from), (source, old_name) => {
+        file_details.with_parent(system.any_path(to), (target, new_name) => {
+          expect FileControl.rename_new_in(source.handle, old_name, target.handle, new_name)
+            is :done
+        })
+      })
+    }
+  })
+}
+
+const max_file_operations = 80  // more than a survey of these mirrors takes
+
+test "a folder that's renamed during the survey doesn't hide its loop" with scenarios {
+  operation = each(1..=max_file_operations)
+  with_mirror([("releases/v2/all", "..")], () => {
+    (during, renamed) = sim.pause_at_file_operation(
+      operation,
+      1m,
+      () => run_command("m"),
+      _ => rename("m/releases/v2", "m/releases/v3"),
+    )
+
+    expect during.exit_code == 1
+    if operation == max_file_operations { expect renamed is none }
   })
 }
 
