@@ -151,13 +151,14 @@ test "a loop that was found doesn't hide that the survey is incomplete" with sce
   })
 }
 
+// If the new name is taken, the two change places. Either way, it happens all at once.
 fn rename(from: Str, to: Str) {
   main_host().edit_disk(disk => {
     with Fs, Disk, FileInfo, FileControl = edit disk {
-      file_details.with_parent(system.any_path(from), (source, old_name) => {
+      file_details.with_parent(system.any_path(from), (source, name) => {
         file_details.with_parent(system.any_path(to), (target, new_name) => {
-          expect FileControl.rename_new_in(source.handle, old_name, target.handle, new_name)
-            is :done
+          expect FileControl.rename_new_in(source.handle, name, target.handle, new_name) is :done
+            or FileControl.swap_in(source.handle, name, target.handle, new_name) is :done
         })
       })
     }
@@ -177,6 +178,29 @@ test "a folder that's renamed during the survey doesn't hide its loop" with scen
     )
 
     expect during.exit_code == 1
+    if operation == max_file_operations { expect renamed is none }
+  })
+}
+
+test "whatever moves during a survey, its answer is true of the mirror before or after"
+    with scenarios {
+  from =
+    each("m", "m/docs", "m/releases", "m/releases/v2", "m/latest", "m/releases/v2/manual", "new")
+  to = each("m/a", "m/z", "m/docs/a", "m/releases/z", "m/docs/download", "new", "gone")
+  if "{to}/".starts_with("{from}/") { return }
+
+  operation = each(1..=max_file_operations)
+  with_mirror(joint_loop + [("releases/v2/src", ".")], () => {
+    scenarios.write_file("new/file", "")
+    before = run_command("m --robots")
+    (during, renamed) = sim.pause_at_file_operation(
+      operation,
+      1m,
+      () => run_command("m --robots"),
+      _ => rename(from, to),
+    )
+
+    expect during == before or during == run_command("m --robots")
     if operation == max_file_operations { expect renamed is none }
   })
 }
