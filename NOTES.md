@@ -28,6 +28,9 @@
 - Without counts, the aim is the fewest links. The same mirror and counts give the same choice.
 - A link leads where Linux finally resolves it. Links to files, broken links and links that only
   point at each other are ignored. A path is called endless though Linux gives up after 40 links.
+- The mirror is read twice, and up to four times, until two readings in a row have the same folder
+  links and the same unreadable places. If none do, the last is reported, as incomplete. Changes to
+  files, and to folders that no link involves, don't count.
 - Mount points are entered. Folders are told apart by real path, so a bind mount is its own folder.
 - A link that can't be resolved for lack of permission, or whose own path is over 4,095 bytes, makes
   the survey incomplete. So does a link to a folder whose real path is that long. Each such place is

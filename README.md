@@ -51,10 +51,11 @@ Disallow: /latest/manual/
 | `--robots` | Print rules for robots.txt in place of the report |
 
 It exits with 0 if there's no loop, 1 if there is, 2 on an error, and 3 if part of the mirror
-couldn't be read, whether or not it found loops. Links that lead out of the mirror are listed, and
-aren't surveyed. Run it as the web server's user, so that it sees what visitors see.
+couldn't be read or its links kept changing, whether or not it found loops. Links that lead out of
+the mirror are listed, and aren't surveyed. Run it as the web server's user, so that it sees what
+visitors see.
 
-A mirror of 200,000 folders and a million files and links took 4 s and 75 MB. A single region of
+A mirror of 200,000 folders and a million files and links took 4 s and 155 MB. A single region of
 200,000 random links took 30 s.
 
 ## How sure it is
@@ -100,10 +101,11 @@ has two entries with the same name.
 - All that's marked so above. On 450 random real trees, test/random_trees.py compares the report with
   an independent model, and crawls the tree by its robots.txt. One test has wget crawl a served
   mirror with and without the rules.
+- That a folder or a link which moves during the survey can't hide a loop. That's tried for one move,
+  before each disk call in turn.
 - That the excluded links are little used. For a region with up to 12 links to choose among, the
   choice is the best there is. A larger one gets a heuristic, which may miss the best.
 
-**Not tested:** mount points, and a mirror that changes during the survey. Permissions are tested on
-a simulated disk alone.
+**Not tested:** mount points. Permissions and moves are tested on a simulated disk alone.
 
 **Enforced at run time:** the program can't write a file, start a program or use the network.

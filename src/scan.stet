@@ -20,8 +20,33 @@ pub data Scan {
 
 data FolderLink { from: Size, name: Text, path: Text, target: Text }
 
+// One pass over the disk, with the path and the target of each folder link that it met.
+data Reading { found: Scan, links: List<(Text, Text)> }
+
+// Enough to get past any one change: at worst it spoils the second, and the last two agree.
+const max_readings = 4
+
+// A sync may move a folder while it's being read, and nothing reports that: the walk misses it, or
+// its links look broken. So the mirror is read until two readings in a row agree.
+//
 // Fails only if the mirror's own folder can't be opened.
 pub fn scan(root: Path) -> Scan {
+  var latest = read_once(root)
+  for _ in 1..max_readings {
+    earlier = replace(edit latest, read_once(root))
+    if latest.agrees_with(earlier) { return latest.found }
+  }
+
+  latest.found.gaps.push(io.error(root, :changed))
+  latest.found
+}
+
+// Files may come and go, and so may folders that no link involves, since no loop depends on them.
+fn Reading.agrees_with(self, other: Reading) -> Bool {
+  @links == other.links and @found.gaps == other.found.gaps
+}
+
+fn read_once(root: Path) -> Reading {
   root_folder = io.Folder.open_to_read(root)
   real_root = io.real_path(root)
   var found = Scan {}, links = List<FolderLink>()
@@ -58,7 +83,7 @@ pub fn scan(root: Path) -> Scan {
   // A link may lead to a folder that the walk hadn't reached yet, so they're all added last.
   root_names = names_in(real_root)
   for link in links { found.add_link(link, root_folder, root_names) }
-  found
+  Reading { found, links: links.map(link => (link.path, link.target)) }
 }
 
 // Returns the real path of the folder that a link leads to. It's none if the link leads to a file

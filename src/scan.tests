@@ -82,18 +82,66 @@ test "hidden folders and deep ones are surveyed too" {
   expect found.links() == [".cache/.up -> /", "{deep}top -> /"] and found.gaps.is_empty()
 }
 
-test "whichever call the disk fails, the scan is whole or says that it isn't" {
-  make(["m/a/b", "m/c", "m/a/b/on -> ../../c", "m/c/back -> ../a", "m/out -> /tmp", "m/up -> .."])
+const sample = [
+  "m/a/b",
+  "m/c",
+  "m/a/b/on -> ../../c",
+  "m/c/back -> ../a",
+  "m/out -> /tmp",
+  "m/up -> ..",
+]
+
+fn Scan.has_whole_sample(self) -> Bool {
+  @mirror.folder_count() == 4
+    and @links() == ["a/b/on -> /c", "c/back -> /a", "up/m -> /"]
+    and @outside_links.size == 1
+}
+
+test "whichever call the disk fails, a reading is whole or says that it isn't" {
+  make(sample)
   calls_before = each(0..=40)
   Fs.failing_calls = [calls_before]
-  found = scan("m") catch _ { return }
-  is_whole = found.mirror.folder_count() == 4
-    and found.links() == ["a/b/on -> /c", "c/back -> /a", "up/m -> /"]
-    and found.outside_links.size == 1
+  found = read_once("m").found catch _ { return }
+  is_whole = found.has_whole_sample()
   expect is_whole == found.gaps.is_empty()
 
-  // The last run meets no fault, so each of the scan's calls has had its turn.
+  // The last run meets no fault, so each of the reading's calls has had its turn.
   if calls_before == 40 { expect is_whole and not Fs.failing_calls.is_empty() }
+}
+
+test "the scan gets past one failed call, unless it can't open the mirror" {
+  make(sample)
+  calls_before = each(0..=80)
+  Fs.failing_calls = [calls_before]
+  found = scan("m") catch e {
+    expect e.path == "m"
+    return
+  }
+
+  expect found.has_whole_sample() and found.gaps.is_empty()
+  if calls_before == 80 { expect not Fs.failing_calls.is_empty() }
+}
+
+test "a mirror whose links keep changing is a gap" {
+  make(["m/a", "m/b", "m/latest -> a"])
+  for target in ["a", "b", "a", "b"] {
+    Disk.real_path.answer_next(:ok("/here/m"))
+    Disk.real_path.answer_next(:ok("/here/m/{target}"))
+  }
+
+  found = scan("m")
+  expect found.links() == ["latest -> /b"] and found.gaps == [io.error("m", :changed)]
+}
+
+test "new files and plain folders don't make readings disagree, but a new gap does" {
+  make(sample)
+  earlier = read_once("m")
+  make(["m/a/a", "m/a/to-file -> file"])
+  io.save("m/a/file", "")
+  expect read_once("m").agrees_with(earlier)
+
+  file_details.chmod("m/a/a", 0o000)
+  expect not read_once("m").agrees_with(earlier)
 }
 
 test "a folder that can be listed but not entered is a gap" {
