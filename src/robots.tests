@@ -29,6 +29,12 @@ test "the base may be spelled one way and the listings the other" {
   ]
 }
 
+test "a crawl that starts below the top is kept from the link too" {
+  // It was started at /c++/, and the server lists g++ as g%2B%2B.
+  rules = robots_txt(survey_of(mirror_of(["c++/g++ -> /c++"])))
+  expect rules.lines().has("Disallow: /c++/g%2B%2B/")
+}
+
 test "with no loop, everything is allowed" {
   expect robots_txt(survey_of(mirror_of(["latest -> /v2"]))) == "User-agent: *\nDisallow:\n"
 }
