@@ -12,10 +12,14 @@ pub spec fn names_along(edges: [Edge], walk: [Int]) -> [[u8]] {
   walk.map(edge => if 0 <= edge < edges.size { edges[edge].name.bytes } else { [] })
 }
 
-// What a crawler asks for, if the base was typed in one spelling and the server lists names in
-// another.
-pub spec fn asked_for(base: [[u8]], names: [[u8]], typed: Spelling, listed: Spelling) -> [u8] {
-  "/" + spelled(base, typed) + spelled(names, listed)
+// Where a crawl began. The first `depth` names of its addresses were typed in one spelling, and the
+// server lists the rest in another.
+pub spec data Start { depth: Int, typed: Spelling, listed: Spelling }
+
+// What a crawler asks for, to get the folder at these names from the top of the site.
+pub spec fn asked_for(names: [[u8]], start: Start) -> [u8] {
+  depth = start.depth.clamp(0, names.size)
+  "/" + spelled(names[..depth], start.typed) + spelled(names[depth..], start.listed)
 }
 
 // The paths of some rules, for the claims that say that they exist.
@@ -24,19 +28,19 @@ pub spec data Paths { all: [[u8]] }
 pub spec fn rule_lines(paths: [[u8]]) -> [u8] { paths.flat_map(path => "Disallow: " + path + "\n") }
 
 // Whether `paths` has every spelling of the address at these names.
-pub spec fn hides(paths: [[u8]], base: [[u8]], names: [[u8]]) -> Bool {
-  every typed: Spelling, listed: Spelling { paths.has(asked_for(base, names, typed, listed)) }
+pub spec fn hides(paths: [[u8]], names: [[u8]]) -> Bool {
+  every start: Start { paths.has(asked_for(names, start)) }
 }
 
-pub spec fn is_spelling_of(path: [u8], base: [[u8]], names: [[u8]]) -> Bool {
-  any typed: Spelling, listed: Spelling { path == asked_for(base, names, typed, listed) }
+pub spec fn is_spelling_of(path: [u8], names: [[u8]]) -> Bool {
+  any start: Start { path == asked_for(names, start) }
 }
 
 pub spec fn hides_every_route(paths: [[u8]], survey: Survey) -> Bool {
   edges = survey.scan.mirror.edges
   every route: Walk {
     if is_route(edges, survey.is_excluded, route.edges) {
-      hides(paths, survey.traffic.base, names_along(edges, route.edges))
+      hides(paths, survey.traffic.base + names_along(edges, route.edges))
     }
   }
 }
@@ -45,7 +49,7 @@ pub spec fn is_address_of_a_route(path: [u8], survey: Survey) -> Bool {
   edges = survey.scan.mirror.edges
   any route: Walk {
     is_route(edges, survey.is_excluded, route.edges)
-      and is_spelling_of(path, survey.traffic.base, names_along(edges, route.edges))
+      and is_spelling_of(path, survey.traffic.base + names_along(edges, route.edges))
   }
 }
 
@@ -66,20 +70,12 @@ pub spec fn is_forbidden(paths: [[u8]], address: [u8]) -> Bool {
 }
 
 // A crawler that obeys the rules never comes back to a folder that it has passed.
-pub proof fn obedient_crawls_end(
-  paths: [[u8]],
-  survey: Survey,
-  walk: [Int],
-  typed: Spelling,
-  listed: Spelling,
-) {
+pub proof fn obedient_crawls_end(paths: [[u8]], survey: Survey, walk: [Int], start: Start) {
   spec edges = survey.scan.mirror.edges
+  spec names = survey.traffic.base + names_along(edges, walk)
 
   require has_exact_rules(paths, survey), is_crawl(edges, walk)
-  require not is_forbidden(
-    paths,
-    asked_for(survey.traffic.base, names_along(edges, walk), typed, listed),
-  )
+  require not is_forbidden(paths, asked_for(names, start))
 
   claim is_walk(edges, survey.is_excluded, walk)
   claim every last in 0..walk.size {
@@ -88,9 +84,10 @@ pub proof fn obedient_crawls_end(
 
   if walk.find_where(edge => survey.is_excluded.get(edge) == true) is some(at) {
     spec route = Walk { edges: walk[..at + 1] }.edges
-    prove paths.has(asked_for(survey.traffic.base, names_along(edges, route), typed, listed))
-    prove asked_for(survey.traffic.base, names_along(edges, route), typed, listed)
-      .is_prefix_of(asked_for(survey.traffic.base, names_along(edges, walk), typed, listed))
+    spec hidden = survey.traffic.base + names_along(edges, route)
+    prove paths.has(asked_for(hidden, start))
+    prove hidden == names[..hidden.size]
+    addresses_grow(names, hidden.size, start)
   }
 
   prove every last in 0..walk.size {
@@ -107,36 +104,26 @@ pub proof fn no_other_file_is_hidden(
   survey: Survey,
   walk: [Int],
   file: [u8],
-  typed: Spelling,
-  listed: Spelling,
+  start: Start,
 ) {
   spec edges = survey.scan.mirror.edges
   spec base = survey.traffic.base
+  spec address = asked_for(base + names_along(edges, walk), start) + file
 
   require has_exact_rules(paths, survey), has_distinct_names(edges), not file.has('/')
   require is_crawl(edges, walk), is_walk(edges, survey.is_excluded, walk)
 
-  claim not is_forbidden(paths, asked_for(base, names_along(edges, walk), typed, listed) + file)
+  claim not is_forbidden(paths, address)
 
-  spec address = asked_for(base, names_along(edges, walk), typed, listed) + file
-  prove every route: Walk, rule_typed: Spelling, rule_listed: Spelling {
+  prove every route: Walk, rule_start: Start {
     if is_route(edges, survey.is_excluded, route.edges) {
-      not asked_for(base, names_along(edges, route.edges), rule_typed, rule_listed)
-        .is_prefix_of(address)
+      not asked_for(base + names_along(edges, route.edges), rule_start).is_prefix_of(address)
     }
   } by {
-    if asked_for(base, names_along(edges, route.edges), rule_typed, rule_listed)
-        .is_prefix_of(address) {
-      prefix_has_same_names(
-        base,
-        names_along(edges, route.edges),
-        rule_typed,
-        rule_listed,
-        names_along(edges, walk),
-        typed,
-        listed,
-        file,
-      )
+    spec rule = names_along(edges, route.edges)
+    if asked_for(base + rule, rule_start).is_prefix_of(address) {
+      prefix_has_same_names(base + rule, rule_start, base + names_along(edges, walk), start, file)
+      bases_cancel(base, rule, names_along(edges, walk))
       same_names_same_edges(edges, route.edges, walk, route.edges.size - 1)
     }
   }
@@ -147,19 +134,11 @@ pub proof fn rules_are_literal(paths: [[u8]], survey: Survey) {
   require has_exact_rules(paths, survey)
   claim every path in paths { is_literal(path) }
 
-  prove every path in paths { is_literal(path) } by {
-    prove every route: Walk, typed: Spelling, listed: Spelling {
-      is_literal(
-        asked_for(
-          survey.traffic.base,
-          names_along(survey.scan.mirror.edges, route.edges),
-          typed,
-          listed,
-        )
-      )
-    } by {
-      spelled_is_literal(survey.traffic.base, typed)
-    }
+  spec edges = survey.scan.mirror.edges
+  prove every route: Walk, start: Start {
+    is_literal(asked_for(survey.traffic.base + names_along(edges, route.edges), start))
+  } by {
+    address_is_literal(survey.traffic.base + names_along(edges, route.edges), start)
   }
 }
 

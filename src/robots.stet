@@ -68,8 +68,8 @@ fn Rules.add(edit self, path: Str) {
 // Some servers list c++ as c%2B%2B, and crawlers needn't treat the two as the same. The base is
 // typed by whoever starts the crawl, so it may be spelled one way and the rest the other.
 fn spellings(base: [Text], names: [Text]) -> List<Text> {
-  claim hides(result, base, names)
-  claim every path in result { is_spelling_of(path, base, names) }
+  claim hides(result, base + names)
+  claim every path in result { is_spelling_of(path, base + names) }
 
   var paths = List<Text>()
   for typed in Spelling.all {
@@ -84,11 +84,11 @@ fn spellings(base: [Text], names: [Text]) -> List<Text> {
 fn Rules.hide(edit self, base: [Text], names: [Text]) {
   claim @room == old @room
   claim if succeeds {
-    (old @paths).is_prefix_of(@paths) and hides(@paths, base, names)
+    (old @paths).is_prefix_of(@paths) and hides(@paths, base + names)
   }
 
   claim if succeeds {
-    every path in @paths { (old @paths).has(path) or is_spelling_of(path, base, names) }
+    every path in @paths { (old @paths).has(path) or is_spelling_of(path, base + names) }
   }
 
   paths = spellings(base, names)
@@ -112,7 +112,7 @@ fn rules_for(survey: Survey, room: Size) -> Rules {
   var rules = Rules { room }
   for at, route in routes {
     invariant every done in routes[..at] {
-      hides(rules.paths, survey.traffic.base, names_along(edges, done))
+      hides(rules.paths, survey.traffic.base + names_along(edges, done))
     }
 
     names = route.map(edge => edges[edge].name)

@@ -206,7 +206,8 @@ def check_exclusions(mirror, excluded):
 
 # Crawls the real disk, and matches rules byte for byte, since RFC 9309 doesn't let a crawler decode
 # punctuation. The address that it starts from was typed by a person, and the rest come from the
-# server's listings, so the two may be spelled in different ways.
+# server's listings, so the two may be spelled in different ways. It may start in any folder that it
+# can reach, or above the mirror.
 def check_robots(mirror, text, excluded):
     agent, *lines = text.splitlines()
     assert agent == "User-agent: *" and text.endswith("\n"), text
@@ -215,21 +216,26 @@ def check_robots(mirror, text, excluded):
         return
 
     assert all(line.startswith("Disallow: /") for line in lines), text
-    rules, refused = [line.removeprefix("Disallow: ") for line in lines], set()
+    rules, refused = tuple(line.removeprefix("Disallow: ") for line in lines), set()
     for typed, listed in itertools.product([spell, quote], repeat=2):
-        waiting, reached = [(mirror.root, typed(mirror.base) + "/")], set()
-        assert not waiting[0][1].startswith(tuple(rules)), "the top is hidden"
+        # Each folder has its address as it's typed, and those by which crawls from further up come.
+        cuts = [at for at, byte in enumerate(mirror.base) if byte == ord("/")]
+        from_above = {typed(mirror.base[:at]) + listed(mirror.base[at:]) + "/" for at in cuts}
+        waiting, reached = [(mirror.root, typed(mirror.base) + "/", from_above)], set()
         while waiting:
-            folder, address = waiting.pop()
+            folder, start, from_above = waiting.pop()
             reached.add(folder)
+            addresses = from_above | {start}
+            assert not any(address.startswith(rules) for address in addresses), "a folder is hidden"
             for name in os.listdir(folder):
                 path = folder + b"/" + name
-                asked = address + listed(name) + ("/" if os.path.isdir(path) else "")
-                assert asked.startswith(tuple(rules)) == (path in excluded), asked
+                ending = "/" if os.path.isdir(path) else ""
+                asked = {address + listed(name) + ending for address in addresses}
+                assert all(each.startswith(rules) == (path in excluded) for each in asked), asked
                 if path in excluded:
-                    refused.add(asked)
+                    refused |= asked
                 elif os.path.isdir(path):
-                    waiting.append((os.path.realpath(path), asked))
+                    waiting.append((os.path.realpath(path), start + typed(name) + "/", asked))
         assert reached == set(mirror.folders)
     assert sorted(rules) == sorted(refused), "a rule is repeated, or is for nothing"
 

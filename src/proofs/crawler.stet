@@ -1,11 +1,47 @@
 part of crawler
 
+spec fn first_spelling(start: Start) -> Spelling {
+  if start.depth > 0 { start.typed } else { start.listed }
+}
+
+// The same start, as it's seen from one folder further down.
+spec fn further(start: Start) -> Start { Start { ..start, depth: start.depth - 1 } }
+
 proof fn spelled_first(names: [[u8]], spelling: Spelling) {
   require names.size > 0
   claim spelled(names, spelling)
     == spelled_name(names[0], spelling) + "/" + spelled(names[1..], spelling)
 
   prove names == [names[0]] + names[1..]
+}
+
+proof fn asked_first(names: [[u8]], start: Start) {
+  require names.size > 0
+  claim asked_for(names, start)
+    == "/" + spelled_name(names[0], first_spelling(start)) + asked_for(names[1..], further(start))
+
+  spec depth = start.depth.clamp(0, names.size)
+  if depth > 0 {
+    spelled_first(names[..depth], start.typed)
+    prove names[..depth][1..] == names[1..][..depth - 1]
+    prove names[depth..] == names[1..][depth - 1..]
+  } else {
+    spelled_first(names, start.listed)
+  }
+}
+
+// The address of a folder begins with that of each folder on the way to it.
+proof fn addresses_grow(names: [[u8]], size: Int, start: Start) {
+  require 0 <= size <= names.size
+  claim asked_for(names[..size], start).is_prefix_of(asked_for(names, start))
+  decreases size
+
+  if size > 0 {
+    asked_first(names, start)
+    asked_first(names[..size], start)
+    prove names[..size][1..] == names[1..][..size - 1]
+    addresses_grow(names[1..], size - 1, further(start))
+  }
 }
 
 // A spelled name has no slash, and can be read back.
@@ -15,7 +51,8 @@ proof fn names_read_back(name: [u8], spelling: Spelling) {
 }
 
 proof fn first_segments_match(a: [u8], after_a: [u8], b: [u8], after_b: [u8]) {
-  require not a.has('/'), not b.has('/'), (a + "/" + after_a).is_prefix_of(b + "/" + after_b)
+  require not a.has('/'), not b.has('/'), ("/" + a + after_a).is_prefix_of("/" + b + after_b)
+  require after_a.first() == '/', after_b.first() == '/'
   claim a == b and after_a.is_prefix_of(after_b)
 }
 
@@ -26,55 +63,37 @@ spec fn begins_names(short: [[u8]], long: [[u8]]) -> Bool {
   }
 }
 
-proof fn bases_cancel(base: [[u8]], a: Spelling, after_a: [u8], b: Spelling, after_b: [u8]) {
-  require (spelled(base, a) + after_a).is_prefix_of(spelled(base, b) + after_b)
-  claim after_a.is_prefix_of(after_b)
-  decreases base.size
+proof fn bases_cancel(base: [[u8]], short: [[u8]], long: [[u8]]) {
+  require begins_names(base + short, base + long)
+  claim begins_names(short, long)
 
-  if base.size > 0 {
-    spelled_first(base, a)
-    first_segments_match(
-      spelled_name(base[0], a),
-      spelled(base[1..], a) + after_a,
-      spelled_name(base[0], b),
-      spelled(base[1..], b) + after_b,
-    )
-    bases_cancel(base[1..], a, after_a, b, after_b)
+  prove every i in 0..short.size {
+    system.unescaped_name(short[i]) == system.unescaped_name(long[i])
+  } by {
+    prove (base + short)[base.size + i] == short[i] and (base + long)[base.size + i] == long[i]
   }
 }
 
-proof fn names_match(short: [[u8]], a: Spelling, long: [[u8]], b: Spelling, file: [u8]) {
-  require not file.has('/'), spelled(short, a).is_prefix_of(spelled(long, b) + file)
+proof fn prefix_has_same_names(short: [[u8]], a: Start, long: [[u8]], b: Start, file: [u8]) {
+  require not file.has('/'), asked_for(short, a).is_prefix_of(asked_for(long, b) + file)
   claim begins_names(short, long)
   decreases short.size
 
   if short.size > 0 {
-    spelled_first(short, a)
-    prove spelled(short, a)[spelled_name(short[0], a).size] == '/'
-    spelled_first(long, b)
-    names_read_back(short[0], a)
-    names_read_back(long[0], b)
-    names_match(short[1..], a, long[1..], b, file)
+    asked_first(short, a)
+    prove asked_for(short, a)[1 + spelled_name(short[0], first_spelling(a)).size] == '/'
+    prove long.size > 0
+    asked_first(long, b)
+    names_read_back(short[0], first_spelling(a))
+    names_read_back(long[0], first_spelling(b))
+    first_segments_match(
+      spelled_name(short[0], first_spelling(a)),
+      asked_for(short[1..], further(a)),
+      spelled_name(long[0], first_spelling(b)),
+      asked_for(long[1..], further(b)) + file,
+    )
+    prefix_has_same_names(short[1..], further(a), long[1..], further(b), file)
   }
-}
-
-proof fn prefix_has_same_names(
-  base: [[u8]],
-  rule: [[u8]],
-  rule_typed: Spelling,
-  rule_listed: Spelling,
-  names: [[u8]],
-  typed: Spelling,
-  listed: Spelling,
-  file: [u8],
-) {
-  require not file.has('/')
-  require asked_for(base, rule, rule_typed, rule_listed)
-    .is_prefix_of(asked_for(base, names, typed, listed) + file)
-  claim begins_names(rule, names)
-
-  bases_cancel(base, rule_typed, spelled(rule, rule_listed), typed, spelled(names, listed) + file)
-  names_match(rule, rule_listed, names, listed, file)
 }
 
 proof fn same_names_same_edges(edges: [Edge], short: [Int], long: [Int], step: Int) {
@@ -89,13 +108,13 @@ proof fn same_names_same_edges(edges: [Edge], short: [Int], long: [Int], step: I
   if step > 0 { same_names_same_edges(edges, short, long, step - 1) }
 }
 
-proof fn spelled_is_literal(names: [[u8]], spelling: Spelling) {
-  claim is_literal(spelled(names, spelling))
+proof fn address_is_literal(names: [[u8]], start: Start) {
+  claim is_literal(asked_for(names, start))
   decreases names.size
 
   if names.size > 0 {
-    spelled_first(names, spelling)
-    prove is_literal(spelled_name(names[0], spelling))
-    spelled_is_literal(names[1..], spelling)
+    asked_first(names, start)
+    prove is_literal(spelled_name(names[0], first_spelling(start)))
+    address_is_literal(names[1..], further(start))
   }
 }
