@@ -42,6 +42,6 @@
 - In the counts, blank lines and lines that begin with `#` are skipped. A line that doesn't begin
   with a count is an error, and so is a total over 2^63 - 1. An address that's malformed or outside
   `--base` is tallied in the summary, and doesn't affect the choice.
-- `--robots` gives a name with punctuation in two spellings, such as `c++` and `c%2B%2B`, and gives
-  each after both spellings of `--base`. It fails, and prints no rules, if they'd pass the 500 KiB
-  that RFC 9309 has crawlers read.
+- `--robots` gives a name with punctuation in two spellings, such as `c++` and `c%2B%2B`. A crawl may
+  start in any folder, so an address may change from one spelling to the other once, at any name. It
+  fails, and prints no rules, if they'd pass the 500 KiB that RFC 9309 has crawlers read.

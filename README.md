@@ -79,12 +79,13 @@ that passes is only tested, and so is that two regions are never shown as one.
   couldn't read, and then with 1 exactly when there's a loop. That the scan notices all that it
   couldn't read is only tested, by failing each of its disk calls in turn.
 - **The robots.txt rules** (src/robots.stet, src/crawler.stet), as they're printed. Each address that
-  still leads to an excluded link has a rule, in both spellings, and there's no other rule. So a
-  crawler that starts at the top and obeys them never comes back to a folder on its own path, and
-  they hide no folder or file that it reaches without an excluded link. No name can put a wildcard or
-  a new line in a rule, and the text is at most 500 KiB. It's only tested that rules which fit are
-  never refused, and what the comments above them say. A server that spells names in a third way
-  isn't covered, and nor is a crawl that starts further down with a differently spelled address.
+  still leads to an excluded link has a rule, and there's no other rule. So a crawler that obeys them
+  never comes back to a folder on its own path, wherever it starts, and they hide no folder or file
+  that it reaches without an excluded link. No name can put a wildcard or a new line in a rule, and
+  the text is at most 500 KiB. It's only tested that rules which fit are never refused, and what the
+  comments above them say. This covers two spellings, `c++(1)` and `c%2B%2B%281%29`, of which the
+  starting address may use one and the server's listings the other. A third, such as `c++%281%29`,
+  isn't covered.
 - **The report leaves out no region and no exclusion** (src/report.stet). What their lines say,
   including how an endless path is written as an address, is only tested, and so is that no other
   link is listed.

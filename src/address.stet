@@ -36,6 +36,15 @@ expect spell([]) == ""
 expect spell(["c++", "a b", "50%*$?#\n", "é"]) == "c++/a%20b/50%25%2A%24%3F%23%0A/%C3%A9/"
 expect spell(["c++", "a-b_c.d~", "(x,y)"], :escaped) == "c%2B%2B/a-b_c.d~/%28x%2Cy%29/"
 
+pub fn has_one_spelling(name: Str) -> Bool {
+  claim result == (spelled_name(name, :plain) == spelled_name(name, :escaped))
+
+  raw = system.raw_name_bytes(name)
+  raw.percent_encode(plain_bytes) == raw.percent_encode(unreserved_bytes)
+}
+
+expect has_one_spelling("a b.é") and not has_one_spelling("c++")
+
 pub data Address { names: List<Text>, ends_in_slash: Bool }
 
 // Reads an address from a log as a web server would. It drops the host and the query, decodes

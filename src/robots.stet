@@ -2,10 +2,10 @@
 //
 // A rule hides an address, and not a link. With latest -> v2, hiding /v2/manual/ leaves the same
 // link open as /latest/manual/. So each link gets a rule for every address that still leads to it.
-import ./address { Spelling, spell }
+import ./address { Spelling, has_one_spelling, spell }
 import ./crawler {
-  Paths, has_exact_rules, hides, hides_every_route, is_address_of_a_route, is_robots_txt,
-  is_spelling_of, names_along, rule_lines,
+  Paths, Start, asked_for, one_spelling_adds_nothing, has_exact_rules, hides, hides_every_route,
+  is_address_of_a_route, is_robots_txt, is_spelling_of, names_along, rule_lines,
 }
 import ./promises { Walk }
 import ./routes { find_routes }
@@ -65,33 +65,59 @@ fn Rules.add(edit self, path: Str) {
   @paths = proof_only(@paths + [path])
 }
 
-// Some servers list c++ as c%2B%2B, and crawlers needn't treat the two as the same. The base is
-// typed by whoever starts the crawl, so it may be spelled one way and the rest the other.
-fn spellings(base: [Text], names: [Text]) -> List<Text> {
-  claim hides(result, base + names)
-  claim every path in result { is_spelling_of(path, base + names) }
+// Some servers list c++ as c%2B%2B, and crawlers needn't treat the two as the same. A crawl may
+// start in any folder, whose address may be typed one way while the rest is listed the other.
+fn spellings(names: [Text]) -> List<Text> {
+  claim hides(result, names)
+  claim every path in result { is_spelling_of(path, names) }
 
   var paths = List<Text>()
-  for typed in Spelling.all {
-    for listed in Spelling.all {
-      paths.push_unique("/{spell(base, typed)}{spell(names, listed)}")
+  for depth in 0..names.size + 1 {
+    invariant every start: Start {
+      if start.depth.clamp(0, names.size) < depth { paths.has(asked_for(names, start)) }
     }
+
+    invariant every path in paths { is_spelling_of(path, names) }
+
+    // Starting past a name with only one spelling gives the same addresses as starting before it.
+    if depth > 0 and has_one_spelling(names[depth - 1]) {
+      proof one_spelling_adds_nothing(paths, names, depth)
+      continue
+    }
+
+    add_spellings(edit paths, names, depth)
   }
 
   paths
 }
 
-fn Rules.hide(edit self, base: [Text], names: [Text]) {
+fn add_spellings(edit paths: List<Text>, names: [Text], depth: Size) {
+  require depth <= names.size
+  claim every path in old paths { paths.has(path) }
+  claim every typed: Spelling, listed: Spelling {
+    paths.has(asked_for(names, Start { depth, typed, listed }))
+  }
+
+  claim every path in paths { (old paths).has(path) or is_spelling_of(path, names) }
+
+  for typed in Spelling.all {
+    for listed in Spelling.all {
+      path = "/{spell(names[..depth], typed)}{spell(names[depth..], listed)}"
+      prove path == asked_for(names, Start { depth, typed, listed })
+      paths.push_unique(path)
+    }
+  }
+}
+
+fn Rules.hide(edit self, names: [Text]) {
   claim @room == old @room
-  claim if succeeds {
-    (old @paths).is_prefix_of(@paths) and hides(@paths, base + names)
-  }
+  claim if succeeds { (old @paths).is_prefix_of(@paths) and hides(@paths, names) }
 
   claim if succeeds {
-    every path in @paths { (old @paths).has(path) or is_spelling_of(path, base + names) }
+    every path in @paths { (old @paths).has(path) or is_spelling_of(path, names) }
   }
 
-  paths = spellings(base, names)
+  paths = spellings(names)
   for path in paths { @add(path) }
 }
 
@@ -117,7 +143,7 @@ fn rules_for(survey: Survey, room: Size) -> Rules {
 
     names = route.map(edge => edges[edge].name)
     prove names == names_along(edges, Walk { edges: route }.edges)
-    rules.hide(survey.traffic.base, names)
+    rules.hide(copy survey.traffic.base + names)
   }
 
   rules

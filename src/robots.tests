@@ -23,9 +23,9 @@ test "the base may be spelled one way and the listings the other" {
   expect robots_txt(survey_of(mirror_of(["c++ -> /"]), ["gtk+"])).lines() == [
     "User-agent: *",
     "Disallow: /gtk+/c++/",
+    "Disallow: /gtk%2B/c%2B%2B/",
     "Disallow: /gtk+/c%2B%2B/",
     "Disallow: /gtk%2B/c++/",
-    "Disallow: /gtk%2B/c%2B%2B/",
   ]
 }
 

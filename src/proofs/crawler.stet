@@ -118,3 +118,22 @@ proof fn address_is_literal(names: [[u8]], start: Start) {
     address_is_literal(names[1..], further(start))
   }
 }
+
+// It makes no difference whether a name with only one spelling is typed or listed.
+pub proof fn one_spelling_adds_nothing(paths: [[u8]], names: [[u8]], depth: Int) {
+  require 0 < depth <= names.size
+  require spelled_name(names[depth - 1], :plain) == spelled_name(names[depth - 1], :escaped)
+  require every start: Start {
+    if start.depth.clamp(0, names.size) < depth { paths.has(asked_for(names, start)) }
+  }
+
+  claim every start: Start {
+    if start.depth.clamp(0, names.size) <= depth { paths.has(asked_for(names, start)) }
+  } by {
+    if start.depth.clamp(0, names.size) == depth {
+      prove names[..depth] == names[..depth - 1] + [names[depth - 1]]
+      spelled_first(names[depth - 1..], start.listed)
+      prove asked_for(names, start) == asked_for(names, Start { ..start, depth: depth - 1 })
+    }
+  }
+}
