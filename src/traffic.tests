@@ -35,6 +35,11 @@ test "addresses are merged, and ranked by count and then by name" {
     == ["3 /alias/x", "2 /alias/y", "2 /alias/z"]
 }
 
+test "a request counts when the log has escaped its bytes" {
+  mirror = mirror_of(["é/alias -> /a"])
+  expect traffic_of(mirror, `900 /\xC3\xA9/alias/app.tar`).counts(mirror) == [0, 0, 900]
+}
+
 test "only addresses below the base are the mirror's" {
   traffic =
     traffic_of(sample(), "1 /pub/alias\n2 /alias\n4 /public/alias\n8 -\n16\n32 /pub", ["pub"])
