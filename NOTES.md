@@ -36,7 +36,8 @@
   the survey incomplete. So does a link to a folder whose real path is that long. Each such place is
   named on standard error.
 - Addresses are printed percent-encoded. In the counts, the host and query are dropped, escapes are
-  decoded, `.` and `..` are resolved, and equal addresses are added up.
+  decoded, `.` and `..` are resolved, and equal addresses are added up. The escapes include an access
+  log's `\xC3`, `\"` and `\\`, so a name's own backslash is best written `%5C`.
 - A request counts once for each link that it crosses, even if it went around a loop or its file is
   gone.
 - In the counts, blank lines and lines that begin with `#` are skipped. A line that doesn't begin

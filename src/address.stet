@@ -71,6 +71,27 @@ fn without_host(target: [u8]) -> [u8]? {
   rest[rest.find_or_end('/')..]
 }
 
+// Returns what the client sent. An access log shows some bytes as \xC3, \" or \\.
+pub fn without_log_escapes(logged: [u8]) -> List<u8> {
+  var sent = List<u8>(), at = 0
+  while at < logged.size {
+    (byte, size) = log_escape(logged[at..]) else (logged[at], 1)
+    sent.push(byte)
+    at += size
+  }
+
+  sent
+}
+
+// If the text begins with an escape, returns the byte that it stands for, and its size.
+fn log_escape(text: [u8]) -> (u8, Int)? {
+  match text {
+    ['\\', '\\' | '"', ..] => (text[1], 2)
+    ['\\', 'x', _, _, ..] => (u8(try text[2..4].parse_digits(16)), 4)
+    else => none
+  }
+}
+
 // One spelling for all the ways to write the same address.
 pub fn Address.text(self) -> Text {
   path = spell(@names)

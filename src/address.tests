@@ -12,6 +12,11 @@ test "what isn't an address is refused" {
   expect parse(each("", "-", "*", "a/b", "h:443", "/%", "/%zz", "/..", "/a/%2e%2e/../b")) is none
 }
 
+test "a backslash that begins no escape stands for itself" {
+  logged = each(`/a\b`, `/a\`, `/\x`, `/\x4`, `/\x4g`, `/\x+4`, `/%5Cx41`)
+  expect without_log_escapes(logged) == logged.bytes
+}
+
 test "punctuation has its two spellings" {
   name = ` !"#$%&'()*+,-.09:;<=>?@AZ[\]^_az{|}~`
   expect spell([name]) == "%20!%22%23%24%25&'()%2A+,-.09:%3B%3C=%3E%3F@AZ%5B%5C%5D%5E_az%7B%7C%7D~/"

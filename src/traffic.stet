@@ -53,8 +53,8 @@ pub fn Traffic.add_line(edit self, mirror: Mirror, line: [u8]) {
   count = digits.to_int() else fail BadLine.too_many
   @total = @total.checked_add(count) else fail BadLine.too_many
 
-  if address.parse(text[count_end..].trim()) is some(asked)
-      and asked.names.first_items(@base.size) == @base {
+  sent = address.without_log_escapes(text[count_end..].trim())
+  if address.parse(sent) is some(asked) and asked.names.first_items(@base.size) == @base {
     @add(mirror, asked, count)
   } else {
     @elsewhere += count
