@@ -123,7 +123,6 @@ pub proof fn no_other_file_is_hidden(
     spec rule = names_along(edges, route.edges)
     if asked_for(base + rule, rule_start).is_prefix_of(address) {
       prefix_has_same_names(base + rule, rule_start, base + names_along(edges, walk), start, file)
-      bases_cancel(base, rule, names_along(edges, walk))
       same_names_same_edges(edges, route.edges, walk, route.edges.size - 1)
     }
   }

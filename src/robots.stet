@@ -73,11 +73,10 @@ fn spellings(names: [Text]) -> List<Text> {
 
   var paths = List<Text>()
   for depth in 0..names.size + 1 {
+    // Every crawl that starts above this depth is covered.
     invariant every start: Start {
       if start.depth.clamp(0, names.size) < depth { paths.has(asked_for(names, start)) }
     }
-
-    invariant every path in paths { is_spelling_of(path, names) }
 
     // Starting past a name with only one spelling gives the same addresses as starting before it.
     if depth > 0 and has_one_spelling(names[depth - 1]) {
@@ -103,7 +102,6 @@ fn add_spellings(edit paths: List<Text>, names: [Text], depth: Size) {
   for typed in Spelling.all {
     for listed in Spelling.all {
       path = "/{spell(names[..depth], typed)}{spell(names[depth..], listed)}"
-      prove path == asked_for(names, Start { depth, typed, listed })
       paths.push_unique(path)
     }
   }

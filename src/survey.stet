@@ -27,6 +27,8 @@ pub type Survey {
 pub fn Survey.new(take scan: Scan, take traffic: Traffic) -> Survey {
   regions = find_regions(scan.mirror)
   is_excluded = choose(scan.mirror, regions, traffic.counts(scan.mirror))
+
+  // An exclusion is on a loop, and so it's in a region.
   proof exclusions_are_in_regions(scan.mirror, regions, is_excluded)
   Survey { scan, traffic, regions, is_excluded }
 }

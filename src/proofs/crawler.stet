@@ -21,13 +21,7 @@ proof fn asked_first(names: [[u8]], start: Start) {
     == "/" + spelled_name(names[0], first_spelling(start)) + asked_for(names[1..], further(start))
 
   spec depth = start.depth.clamp(0, names.size)
-  if depth > 0 {
-    spelled_first(names[..depth], start.typed)
-    prove names[..depth][1..] == names[1..][..depth - 1]
-    prove names[depth..] == names[1..][depth - 1..]
-  } else {
-    spelled_first(names, start.listed)
-  }
+  if depth > 0 { spelled_first(names[..depth], start.typed) }
 }
 
 // The address of a folder begins with that of each folder on the way to it.
@@ -36,12 +30,7 @@ proof fn addresses_grow(names: [[u8]], size: Int, start: Start) {
   claim asked_for(names[..size], start).is_prefix_of(asked_for(names, start))
   decreases size
 
-  if size > 0 {
-    asked_first(names, start)
-    asked_first(names[..size], start)
-    prove names[..size][1..] == names[1..][..size - 1]
-    addresses_grow(names[1..], size - 1, further(start))
-  }
+  if size > 0 { addresses_grow(names[1..], size - 1, further(start)) }
 }
 
 // A spelled name has no slash, and can be read back.
@@ -63,17 +52,6 @@ spec fn begins_names(short: [[u8]], long: [[u8]]) -> Bool {
   }
 }
 
-proof fn bases_cancel(base: [[u8]], short: [[u8]], long: [[u8]]) {
-  require begins_names(base + short, base + long)
-  claim begins_names(short, long)
-
-  prove every i in 0..short.size {
-    system.unescaped_name(short[i]) == system.unescaped_name(long[i])
-  } by {
-    prove (base + short)[base.size + i] == short[i] and (base + long)[base.size + i] == long[i]
-  }
-}
-
 proof fn prefix_has_same_names(short: [[u8]], a: Start, long: [[u8]], b: Start, file: [u8]) {
   require not file.has('/'), asked_for(short, a).is_prefix_of(asked_for(long, b) + file)
   claim begins_names(short, long)
@@ -83,7 +61,6 @@ proof fn prefix_has_same_names(short: [[u8]], a: Start, long: [[u8]], b: Start, 
     asked_first(short, a)
     prove asked_for(short, a)[1 + spelled_name(short[0], first_spelling(a)).size] == '/'
     prove long.size > 0
-    asked_first(long, b)
     names_read_back(short[0], first_spelling(a))
     names_read_back(long[0], first_spelling(b))
     first_segments_match(
@@ -131,8 +108,6 @@ pub proof fn one_spelling_adds_nothing(paths: [[u8]], names: [[u8]], depth: Int)
     if start.depth.clamp(0, names.size) <= depth { paths.has(asked_for(names, start)) }
   } by {
     if start.depth.clamp(0, names.size) == depth {
-      prove names[..depth] == names[..depth - 1] + [names[depth - 1]]
-      spelled_first(names[depth - 1..], start.listed)
       prove asked_for(names, start) == asked_for(names, Start { ..start, depth: depth - 1 })
     }
   }
