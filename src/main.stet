@@ -97,6 +97,9 @@ fn main() -> u8 {
     }
   }
 
+  // Nor are they given without a survey, except by `cli.report` for --help.
+  claim if result <= 1 { scan(_) returned _ or cli.report called }
+
   claim if result == 3 {
     any scan(_) returned found { not found.gaps.is_empty() }
   }
