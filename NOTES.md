@@ -5,9 +5,22 @@
   might be reachable only through a loop, and then no choice could both end the loop and keep its
   files. Links that lead out are listed as not surveyed, so a loop that runs through a link outside
   the mirror isn't found. A link to a folder *above* the mirror is the exception: it certainly leads
-  back in, so it counts as a loop.
+  back in, so it counts as a loop. With `iso -> /disk2` and `/disk2/home -> /mirror`, the report says
+  "They make no loop" and the exit code is 0. The alternatives are to exit with 3, or to follow them.
 - **What wins, "few" or "little-used"?** We say little-used. Any number of unused links is excluded
   sooner than one that has a request, and the number of links only settles ties.
+- **Is a folder reachable if the server doesn't list it?** We say yes. But nginx and Apache usually
+  leave names like `.disk` out of a listing, so if `docs/iso -> ../.disk/iso` is excluded, a crawler
+  loses those files. The alternative is to spare such links, which can't always end the loop.
+- **How many spellings should `--robots` cover?** We give two. Go's file server has a third, in which
+  `c++(1)` is `c++%281%29`. wget still stops there, but a crawler that compares bytes wouldn't. Each
+  further spelling costs rules.
+- **What should `--robots` do when the rules don't fit?** It prints none. Sixty daily snapshots, each
+  with a `previous` and a `latest` link, are enough for that. The alternatives are wildcards, which
+  may hide other files, or a choice of links that aims for few addresses.
+- **Should counts that match nothing get a warning?** They get none. If `--base` is forgotten, every
+  exclusion "affects no requests". If it's wrong, the report tallies the requests outside it, but
+  `--robots` doesn't.
 
 ## Rules that must always hold
 1. With the exclusions applied, a crawler can't go around forever.

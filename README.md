@@ -52,11 +52,11 @@ Disallow: /latest/manual/
 
 It exits with 0 if there's no loop, 1 if there is, 2 on an error, and 3 if part of the mirror
 couldn't be read or its links kept changing, whether or not it found loops. Links that lead out of
-the mirror are listed, and aren't surveyed. Run it as the web server's user, so that it sees what
-visitors see.
+the mirror are listed, and aren't surveyed, so it may exit with 0 though a loop runs through one. Run
+it as the web server's user, so that it sees what visitors see.
 
 A mirror of 200,000 folders and a million files and links took 4 s and 155 MB. A single region of
-200,000 random links took 30 s.
+200,000 random links took 30 s, and a region's time can grow with the square of its links.
 
 ## How sure it is
 
@@ -66,7 +66,8 @@ Every proof is about the graph that the scan made. That it matches the disk is o
 the regions are checked against the graph. It's proved (src/promises.stet, src/regions.stet) that
 they pass only if:
 - no loop remains,
-- every real folder can still be reached from the top, and so can the files in it,
+- every real folder can still be reached from the top, and so can the files in it, if the server
+  lists them all,
 - only symbolic links are excluded,
 - restoring any one of them brings a loop back, and
 - each loop lies within a region, and each region's example is a real loop through one of its links.
@@ -82,10 +83,10 @@ that passes is only tested, and so is that two regions are never shown as one.
   still leads to an excluded link has a rule, and there's no other rule. So a crawler that obeys them
   never comes back to a folder on its own path, wherever it starts, and they hide no folder or file
   that it reaches without an excluded link. No name can put a wildcard or a new line in a rule, and
-  the text is at most 500 KiB. It's only tested that rules which fit are never refused, and what the
-  comments above them say. This covers two spellings, `c++(1)` and `c%2B%2B%281%29`, of which the
+  the text is at most 500 KiB. This covers two spellings, `c++(1)` and `c%2B%2B%281%29`, of which the
   starting address may use one and the server's listings the other. A third, such as `c++%281%29`,
-  isn't covered.
+  isn't covered. Reading `--base`, which punctuation each spelling escapes, the comments above the
+  rules, and that rules which fit are never refused are only tested.
 - **The report leaves out no region and no exclusion** (src/report.stet). What their lines say,
   including how an endless path is written as an address, is only tested, and so is that no other
   link is listed.
@@ -109,4 +110,5 @@ has two entries with the same name.
 
 **Not tested:** mount points. Permissions and moves are tested on a simulated disk alone.
 
-**Enforced at run time:** the program can't write a file, start a program or use the network.
+**Checked when it's built:** the program has no code that writes a file, starts a program or uses the
+network. It doesn't run in a sandbox.
