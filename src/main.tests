@@ -5,10 +5,11 @@ import system { Disk, Fs }
 import unix { FileControl, FileInfo }
 import server/scenarios { CommandResult, main_host, run_command }
 
-// Runs a scene on a machine with the mirror m, which has these links, each a path and its target.
-fn with_mirror(links: [(Str, Str)], scene: fn()) {
-  files: List<(Str, [u8])> = [("m/docs/index.html", ""), ("m/releases/v2/app.tar", "")]
-  scenarios.run(main, autostart: false, files: files, () => {
+// Runs a scene on a machine with these empty files and their folders, and these links, each a path
+// from the folder m and its target.
+fn with_disk(files: [Str], links: [(Str, Str)], scene: fn()) {
+  scenarios.run(main, autostart: false, () => {
+    for path in files { scenarios.write_file(path, "") }
     main_host().edit_disk(disk => {
       with Fs, Disk, FileInfo, FileControl = edit disk {
         for (path, target) in links {
@@ -19,6 +20,11 @@ fn with_mirror(links: [(Str, Str)], scene: fn()) {
 
     scene()
   })
+}
+
+// Runs a scene on a machine with the mirror m, which has these links.
+fn with_mirror(links: [(Str, Str)], scene: fn()) {
+  with_disk(["m/docs/index.html", "m/releases/v2/app.tar"], links, scene)
 }
 
 const joint_loop = [
@@ -148,6 +154,79 @@ test "a loop that was found doesn't hide that the survey is incomplete" with sce
     main_host().edit_disk(disk => { disk.denied = ["m/docs"] })
     expect run_command("m") == CommandResult { exit_code: 3, stdout: report, stderr }
     expect run_command("m --robots") == CommandResult { exit_code: 3, stdout: rules, stderr }
+  })
+}
+
+test "a link to another disk leaves the survey incomplete, whatever is behind it" with scenarios {
+  stdout = """
+    Surveyed 1 folder and 0 folder links.
+    INCOMPLETE: 1 link leads out of the mirror, so there may be loops that aren't shown.
+
+    Not surveyed, because they lead out of the mirror:
+      /iso/ -> /here/disk2
+
+    """
+  stderr = "linktraps: not surveyed: /iso/ leads out of the mirror\n"
+  var links: List<(Str, Str)> = [("iso", "../disk2")]
+  if each(true, false) { links.push(("../disk2/home", "../m")) }
+  with_disk(["m/readme", "disk2/x.iso"], links, () => {
+    expect run_command("m") == CommandResult { exit_code: 3, stdout, stderr }
+  })
+}
+
+test "a loop that was found doesn't hide that links lead out" with scenarios {
+  report = """
+    Surveyed 1 folder and 1 folder link.
+    INCOMPLETE: 2 links lead out of the mirror, so there may be loops that aren't shown.
+    Found 1 region where a crawler can go around forever.
+    Exclude 1 link to end every loop that was found.
+
+    Region 1: 1 folder and 1 link
+      Endless path: /pub/self/self/...
+      It repeats:   self/
+      Exclude /pub/self/ -> /pub/
+
+    Not surveyed, because they lead out of the mirror:
+      /pub/iso/ -> /here/disk2
+      /pub/old/ -> /here/disk2
+
+    """
+  rules = """
+    # Links that lead out of the mirror weren't surveyed.
+    User-agent: *
+    Disallow: /pub/self/
+
+    """
+  stderr = """
+    linktraps: not surveyed: /pub/iso/ leads out of the mirror
+    linktraps: not surveyed: /pub/old/ leads out of the mirror
+
+    """
+  links = [("iso", "../disk2"), ("old", "../disk2"), ("self", "."), ("../disk2/home", "../m")]
+  with_disk(["m/readme", "disk2/x.iso"], links, () => {
+    expect run_command("m --base /pub/") == CommandResult { exit_code: 3, stdout: report, stderr }
+    expect run_command("m --base /pub/ --robots")
+      == CommandResult { exit_code: 3, stdout: rules, stderr }
+  })
+}
+
+test "a link to a file, a broken link and a link that comes back in don't lead out" with scenarios {
+  links = [
+    ("x.iso", "../disk2/x.iso"),
+    ("gone", "../disk3"),
+    ("../disk2/back", "../m/a"),
+    ("round", "../disk2/back"),
+  ]
+  with_disk(["m/a/readme", "disk2/x.iso"], links, () => {
+    expect run_command("m")
+      == CommandResult { stdout: "Surveyed 2 folders and 1 folder link.\nThey make no loop.\n" }
+  })
+}
+
+test "another disk that no link leads to is no part of the survey" with scenarios {
+  with_disk(["m/docs/faq.html", "m/iso/readme", "disk2/x.iso"], [], () => {
+    expect run_command("m")
+      == CommandResult { stdout: "Surveyed 3 folders and 0 folder links.\nThey make no loop.\n" }
   })
 }
 
