@@ -88,11 +88,12 @@ fn run(options: Options, take base: List<Text>) -> Outcome {
 }
 
 fn main() -> u8 {
-  // A script can trust exit codes 0 and 1 to mean that the whole mirror was read, and to say
-  // whether it has a loop.
+  // A script can trust exit codes 0 and 1 to mean that the whole mirror was read and that no link
+  // leads out of it, and to say whether it has a loop.
   claim if result <= 1 {
     every scan(_) returned found {
       found.gaps.is_empty()
+        and found.outside_links.is_empty()
         and (result == 1) == has_loop(found.mirror.edges, none_excluded(found.mirror.edges))
     }
   }
@@ -100,9 +101,11 @@ fn main() -> u8 {
   // Nor are they given without a survey, except by `cli.report` for --help.
   claim if result <= 1 { scan(_) returned _ or cli.report called }
 
-  claim if result == 3 {
-    any scan(_) returned found { not found.gaps.is_empty() }
-  }
+  // Unless it ends in an error, a survey gives 3 exactly when it's incomplete.
+  claim (result == 3)
+    == (run returned _ and any scan(_) returned found {
+      not found.gaps.is_empty() or not found.outside_links.is_empty()
+    })
 
   options = cli.read<Options>("linktraps") catch e { return cli.report(e) }
   base = address.parse(system.raw_name_bytes(options.base))

@@ -66,15 +66,38 @@ def make_islands(rng, root):
     return folders, links
 
 
+# A tree with another beside it, whose name begins with the mirror's. Links go both ways, to folders,
+# files, other links and nothing, so some lead out, some come back in and some lead nowhere.
+def make_two_disks(rng, root):
+    folders, links = make_tree(rng, root, max_folders=6, max_links=5)
+    others, _ = make_tree(rng, root + b"-disk", max_folders=3, max_links=1)
+    open(others[0] + b"/file", "w").close()
+    targets = others + [others[0] + b"/file", others[0] + b"/missing"]
+    for number in range(rng.randrange(5)):
+        targets.append(rng.choice(others) + b"/home%d" % number)
+        os.symlink(rng.choice(folders + links + [root + b"/.."]), targets[-1])
+    for number in range(rng.randrange(1, 5)):
+        links.append(rng.choice(folders) + b"/%s%d" % (rng.choice(NAMES), number))
+        os.symlink(rng.choice(targets), links[-1])
+        targets.append(links[-1])
+    return folders, [link for link in links if os.path.isdir(link)]
+
+
 class Mirror:
     def __init__(self, root, folders, links, base):
-        self.root, self.folders, self.links, self.base = root, folders, links, base
+        self.root, self.folders, self.base = root, folders, base
         # From a folder above the mirror, a visitor comes back down to its top.
         self.above = {identity(root + b"/.." * n) for n in range(1, root.count(b"/") + 1)}
+        known = self.above | {identity(folder) for folder in folders}
+        self.links = [link for link in links if identity(link) in known]
+        self.outside = sorted(set(links) - set(self.links), key=lambda link: link.split(b"/"))
         self.edge_of = {}
-        for path in folders[1:] + links:
+        for path in folders[1:] + self.links:
             end = identity(root) if identity(path) in self.above else identity(path)
             self.edge_of[path] = identity(os.path.dirname(path)), end
+
+    def address_of(self, path):
+        return spell(self.base + path[len(self.root) :] + b"/")
 
     # The place on the disk that a printed address of a folder names.
     def path_at(self, address):
@@ -114,6 +137,8 @@ def wander(rng, mirror):
             break
         name = rng.choice(names)
         step = os.path.join(folder, name)
+        if step in mirror.outside:
+            return Request(path + b"/" + name + b"/file", links, rng.choice([0, 1, 1500]))
         if os.path.islink(step):
             links.add(step)
         folder, path = os.path.realpath(step), path + b"/" + name
@@ -155,7 +180,10 @@ def survey(mirror, counts, *options):
     if mirror.base:
         command += ["--base", spell(mirror.base)]
     run = subprocess.run(command, input=counts, capture_output=True, text=True, timeout=60)
-    assert (run.returncode, run.stderr) == (int(has_loop(list(mirror.edge_of.values()))), ""), run
+    code = 3 if mirror.outside else int(has_loop(list(mirror.edge_of.values())))
+    addresses = map(mirror.address_of, mirror.outside)
+    stderr = "".join(f"linktraps: not surveyed: {each} leads out of the mirror\n" for each in addresses)
+    assert (run.returncode, run.stderr) == (code, stderr), run
     return run.stdout
 
 
@@ -197,6 +225,12 @@ def check_regions(mirror, sections):
     return lines_below
 
 
+def check_outside(mirror, section):
+    heading, *lines = section.splitlines()
+    assert heading == "Not surveyed, because they lead out of the mirror:", section
+    assert [line.split()[0] for line in lines] == list(map(mirror.address_of, mirror.outside)), section
+
+
 def check_exclusions(mirror, excluded):
     kept = [edge for path, edge in mirror.edge_of.items() if path not in excluded]
     assert all(os.path.islink(link) for link in excluded)
@@ -209,7 +243,9 @@ def check_exclusions(mirror, excluded):
 # server's listings, so the two may be spelled in different ways. It may start in any folder that it
 # can reach, or above the mirror.
 def check_robots(mirror, text, excluded):
-    agent, *lines = text.splitlines()
+    caveat = "# Links that lead out of the mirror weren't surveyed.\n" if mirror.outside else ""
+    assert text.startswith(caveat), text
+    agent, *lines = text.removeprefix(caveat).splitlines()
     assert agent == "User-agent: *" and text.endswith("\n"), text
     if not excluded:
         assert lines == ["Disallow:"], text
@@ -234,7 +270,7 @@ def check_robots(mirror, text, excluded):
                 assert all(each.startswith(rules) == (path in excluded) for each in asked), asked
                 if path in excluded:
                     refused |= asked
-                elif os.path.isdir(path):
+                elif os.path.isdir(path) and path not in mirror.outside:
                     waiting.append((os.path.realpath(path), start + typed(name) + "/", asked))
         assert reached == set(mirror.folders)
     assert sorted(rules) == sorted(refused), "a rule is repeated, or is for nothing"
@@ -243,10 +279,13 @@ def check_robots(mirror, text, excluded):
 def expected_summary(mirror, region_count, excluded):
     folders = with_noun(len(mirror.folders), "folder", "folders")
     links = with_noun(len(mirror.links), "folder link", "folder links")
+    lines = [f"Surveyed {folders} and {links}."]
+    if mirror.outside:
+        lead = with_noun(len(mirror.outside), "link leads", "links lead")
+        lines.append(f"INCOMPLETE: {lead} out of the mirror, so there may be loops that aren't shown.")
     if region_count == 0:
-        return [f"Surveyed {folders} and {links}.", "They make no loop."]
-    return [
-        f"Surveyed {folders} and {links}.",
+        return lines if mirror.outside else lines + ["They make no loop."]
+    return lines + [
         f"Found {with_noun(region_count, 'region', 'regions')} where a crawler can go around forever.",
         f"Exclude {with_noun(len(excluded), 'link', 'links')} to end every loop that was found.",
     ]
@@ -285,6 +324,8 @@ def check(seed, make):
     top, options = rng.choice([(5, []), (0, ["--top", "0"]), (99, ["--top", "99"])])
 
     summary, *sections = re.split(r"(?<=\n)\n", survey(mirror, counts, *options))
+    if mirror.outside:
+        check_outside(mirror, sections.pop())
     lines_below = check_regions(mirror, sections)
     excluded = set(lines_below)
     check_exclusions(mirror, excluded)
@@ -299,13 +340,16 @@ def check(seed, make):
     seen["a request through two exclusions"] += any(len(r.links & excluded) > 1 for r in requests)
     seen["an exclusion with many addresses"] += any(len(lines) > 6 for lines in lines_below.values())
     seen["a link above the mirror"] += any(identity(link) in mirror.above for link in excluded)
+    seen["a link that leads out, and a loop"] += bool(mirror.outside and sections)
+    seen["a link that leads out, and no loop"] += bool(mirror.outside and not sections)
+    seen["a link that passes outside and comes back"] += any(b"-disk" in os.readlink(link) for link in mirror.links)
     return len(sections)
 
 
 region_counts, seen = [], collections.Counter()
-for seed in range(450):
+for seed, make in enumerate([make_tree] * 300 + [make_islands] * 150 + [make_two_disks] * 150):
     try:
-        region_counts.append(check(seed, make_tree if seed < 300 else make_islands))
+        region_counts.append(check(seed, make))
     except Exception:
         print(f"seed {seed} failed")
         raise
