@@ -1,12 +1,6 @@
 # Notes
 
 ## Open questions about the spec
-- **Does the surveyed graph go beyond the mirror's folder?** We say no. If it did, a folder outside
-  might be reachable only through a loop, and then no choice could both end the loop and keep its
-  files. Links that lead out are listed as not surveyed, so a loop that runs through a link outside
-  the mirror isn't found. A link to a folder *above* the mirror is the exception: it certainly leads
-  back in, so it counts as a loop. With `iso -> /disk2` and `/disk2/home -> /mirror`, the report says
-  "They make no loop" and the exit code is 0. The alternatives are to exit with 3, or to follow them.
 - **What wins, "few" or "little-used"?** We say little-used. Any number of unused links is excluded
   sooner than one that has a request, and the number of links only settles ties.
 - **Is a folder reachable if the server doesn't list it?** We say yes. But nginx and Apache usually
@@ -29,8 +23,9 @@
 4. No link is excluded for nothing: restoring any one brings a loop back.
 5. Every region with a loop is shown, with an endless path that really works.
 6. The requests shown for an exclusion are exactly those that pass through that link.
-7. The survey changes nothing, and never calls a mirror free of loops if it couldn't read all of it.
-   It then exits with 3, even if it found loops.
+7. The survey changes nothing. Exit codes 0 and 1 mean that the whole mirror was read, and that no
+   link leads out of it. Otherwise it's never called free of loops, and the exit code is 3, even if
+   loops were found.
 8. A crawler that obeys the `--robots` rules is kept from the excluded links, by every address, and
    from nothing else. The rules are printed whole or not at all.
 
@@ -41,6 +36,11 @@
 - Without counts, the aim is the fewest links. The same mirror and counts give the same choice.
 - A link leads where Linux finally resolves it. Links to files, broken links and links that only
   point at each other are ignored. A path is called endless though Linux gives up after 40 links.
+- A link to a folder above the mirror leads back in, so it counts as a loop. The other folders that
+  are up there aren't surveyed.
+- An error gives 2 even if the survey is incomplete too, as when the `--robots` rules don't fit.
+- The summary and standard error give the unreadable places first, and then the links that lead out.
+  Each kind has its own INCOMPLETE line and count.
 - The mirror is read twice, and up to four times, until two readings in a row have the same folder
   links and the same unreadable places. If none do, the last is reported, as incomplete. Changes to
   files, and to folders that no link involves, don't count.
@@ -52,7 +52,7 @@
   decoded, `.` and `..` are resolved, and equal addresses are added up. The escapes include an access
   log's `\xC3`, `\"` and `\\`, so a name's own backslash is best written `%5C`.
 - A request counts once for each link that it crosses, even if it went around a loop or its file is
-  gone.
+  gone. It isn't followed past a link that leads out.
 - In the counts, blank lines and lines that begin with `#` are skipped. A line that doesn't begin
   with a count is an error, and so is a total over 2^63 - 1. An address that's malformed or outside
   `--base` is tallied in the summary, and doesn't affect the choice.

@@ -50,10 +50,11 @@ Disallow: /latest/manual/
 | `--top N` | How many addresses to show for each exclusion. The default is 5 |
 | `--robots` | Print rules for robots.txt in place of the report |
 
-It exits with 0 if there's no loop, 1 if there is, 2 on an error, and 3 if part of the mirror
-couldn't be read or its links kept changing, whether or not it found loops. Links that lead out of
-the mirror are listed, and aren't surveyed, so it may exit with 0 though a loop runs through one. Run
-it as the web server's user, so that it sees what visitors see.
+It exits with 0 if there's no loop, 1 if there is, 2 on an error, and 3 if the survey is incomplete,
+whether or not it found loops. That's when part of the mirror couldn't be read, its links kept
+changing, or a link leads out of it. Such a link is named, but never followed or excluded. A link to
+a file, a broken link, a link to a folder above the mirror and one that finally resolves inside don't
+lead out. Run it as the web server's user, so that it sees what visitors see.
 
 A mirror of 200,000 folders and a million files and links took 4 s and 155 MB. A single region of
 200,000 random links took 30 s, and a region's time can grow with the square of its links.
@@ -77,8 +78,10 @@ that passes is only tested, and so is that two regions are never shown as one.
 
 **Proved:**
 - **The exit code** (src/main.stet). A survey ends with 0 or 1 only if the scan met nothing that it
-  couldn't read, and then with 1 exactly when there's a loop. That the scan notices all that it
-  couldn't read is only tested, by failing each of its disk calls in turn.
+  couldn't read and no link that leads out, and then with 1 exactly when there's a loop. Unless there's
+  an error, it ends with 3 exactly when the scan met either. That the scan notices them all is only
+  tested, by failing each of its disk calls in turn and on random trees with a second disk. So is
+  what the summary and standard error say of them.
 - **The robots.txt rules** (src/robots.stet, src/crawler.stet), as they're printed. Each address that
   still leads to an excluded link has a rule, and there's no other rule. So a crawler that obeys them
   never comes back to a folder on its own path, wherever it starts, and they hide no folder or file
@@ -100,7 +103,7 @@ The proofs that nothing else is hidden and that requests are counted rightly sup
 has two entries with the same name.
 
 **Only tested:**
-- All that's marked so above. On 450 random real trees, test/random_trees.py compares the report with
+- All that's marked so above. On 600 random real trees, test/random_trees.py compares the report with
   an independent model, and crawls the tree by its robots.txt. One test has wget crawl a served
   mirror with and without the rules.
 - That a folder or a link which moves during the survey can't hide a loop. That's tried for one move,

@@ -12,8 +12,8 @@ import ./survey { Survey }
 import ./traffic { BadLine, Traffic }
 
 // Finds the folder links that let a crawler go around a mirror forever, and picks a few to hide.
-// Exits with 0 if there's no loop, 1 if there is, 2 on an error, and 3 if some of it was
-// unreadable.
+// Exits with 0 if there's no loop, 1 if there is, and 2 on an error. With or without loops, it
+// exits with 3 if some of the mirror was unreadable, or a link leads out of the mirror.
 data Options {
   mirror: cli.File,         // the folder that's served
   counts: cli.FileOrDash?,  // lines of a count and an address, as `uniq -c` prints them
@@ -38,7 +38,7 @@ table Outcome | exit_code: u8 {
 }
 
 fn outcome_of(survey: Survey) -> Outcome {
-  if not survey.scan.gaps.is_empty() { return :incomplete }
+  if not survey.scan.is_complete() { return :incomplete }
   if survey.regions.is_empty() { :no_loops } else { :loops }
 }
 
@@ -48,6 +48,14 @@ fn read_counts(take reader: io.Reader, mirror: Mirror, edit traffic: Traffic) {
     line_number += 1
     traffic.add_line(mirror, line) catch problem { fail BadCounts { line_number, problem } }
   })
+}
+
+fn name_unsurveyed(survey: Survey) {
+  for gap in survey.scan.gaps { io.print_error("linktraps: not surveyed: {gap}") }
+  for link in survey.scan.outside_links {
+    place = survey.address_of(link.path)
+    io.print_error("linktraps: not surveyed: {place} leads out of the mirror")
+  }
 }
 
 fn run(options: Options, take base: List<Text>) -> Outcome {
@@ -80,7 +88,7 @@ fn run(options: Options, take base: List<Text>) -> Outcome {
   if take counts is some(reader) { read_counts(reader, found.mirror, edit traffic) }
 
   survey = Survey.new(found, traffic)
-  for gap in survey.scan.gaps { io.print_error("linktraps: not surveyed: {gap}") }
+  name_unsurveyed(survey)
   style = Style { has_counts: options.counts is not none, max_addresses: options.top }
   output = if options.robots { robots_txt(survey) } else { report(survey, style) }
   io.with_stdout(add => add(output))

@@ -40,7 +40,8 @@ test "a mirror with no loop, and a mirror that isn't there" with scenarios {
     expect run_command("x")
       == CommandResult { exit_code: 2, stderr: "linktraps: \"x\": no such file or folder\n" }
     expect run_command("m/docs/index.html").exit_code == 2
-    expect run_command("--help").stdout.contains("usage")
+    help = run_command("--help").stdout
+    expect help.contains("usage") and help.contains("or a link leads out of the mirror")
   })
 }
 
@@ -113,6 +114,7 @@ test "each unreadable place and each link that leads out is named" with scenario
   stdout = """
     Surveyed 1 folder and 0 folder links.
     INCOMPLETE: 2 places couldn't be read, so there may be loops that aren't shown.
+    INCOMPLETE: 2 links lead out of the mirror, so there may be loops that aren't shown.
 
     Not surveyed, because they lead out of the mirror:
       /a/ -> /tmp
@@ -122,6 +124,8 @@ test "each unreadable place and each link that leads out is named" with scenario
   stderr = """
     linktraps: not surveyed: "m/docs": access is denied
     linktraps: not surveyed: "m/releases": access is denied
+    linktraps: not surveyed: /a/ leads out of the mirror
+    linktraps: not surveyed: /b/ leads out of the mirror
 
     """
   with_mirror([("a", "/tmp"), ("b", "/tmp")], () => {
@@ -294,6 +298,7 @@ test "counts spare the popular link, and show what the other's exclusion affects
     """
   stdout = """
     Surveyed 4 folders and 4 folder links.
+    INCOMPLETE: 1 link leads out of the mirror, so there may be loops that aren't shown.
     Found 1 region where a crawler can go around forever.
     Exclude 2 links to end every loop that was found.
     Requests affected: 1,234 of 10,241.
@@ -313,9 +318,10 @@ test "counts spare the popular link, and show what the other's exclusion affects
       /pub/scratch/ -> /tmp
 
     """
+  stderr = "linktraps: not surveyed: /pub/scratch/ leads out of the mirror\n"
   with_mirror(joint_loop + [("docs/en", "."), ("scratch", "/tmp")], () => {
     expect run_command("m --counts - --base /pub --top 2", input: input)
-      == CommandResult { exit_code: 1, stdout }
+      == CommandResult { exit_code: 3, stdout, stderr }
   })
 }
 
@@ -340,7 +346,8 @@ test "--robots hides the link under each of its addresses" with scenarios {
     Disallow: /latest/manual/
 
     """
+  stderr = "linktraps: not surveyed: /scratch/ leads out of the mirror\n"
   with_mirror(joint_loop + [("scratch", "/tmp")], () => {
-    expect run_command("m --robots") == CommandResult { exit_code: 1, stdout }
+    expect run_command("m --robots") == CommandResult { exit_code: 3, stdout, stderr }
   })
 }

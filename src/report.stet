@@ -86,12 +86,17 @@ fn summary(survey: Survey) -> Text {
     out.add("INCOMPLETE: {places} couldn't be read, so there may be loops that aren't shown.\n")
   }
 
+  if not survey.scan.outside_links.is_empty() {
+    lead = survey.scan.outside_links.size.with_noun("link leads", "links lead")
+    out.add("INCOMPLETE: {lead} out of the mirror, so there may be loops that aren't shown.\n")
+  }
+
   if not survey.regions.is_empty() {
     regions = survey.regions.size.with_noun("region", "regions")
     excluded = survey.is_excluded.count(is_excluded => is_excluded).with_noun("link", "links")
     out.add("Found {regions} where a crawler can go around forever.\n")
     out.add("Exclude {excluded} to end every loop that was found.\n")
-  } else if survey.scan.gaps.is_empty() {
+  } else if survey.scan.is_complete() {
     out.add("They make no loop.\n")
   }
 

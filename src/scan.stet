@@ -18,6 +18,9 @@ pub data Scan {
   gaps: List<io.Error> = [],
 }
 
+// A link that leads out isn't followed, so it may hide a loop just as a gap may.
+pub fn Scan.is_complete(self) -> Bool { @gaps.is_empty() and @outside_links.is_empty() }
+
 data FolderLink { from: Size, name: Text, path: Text, target: Text }
 
 // One pass over the disk, with the path and the target of each folder link that it met.

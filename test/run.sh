@@ -21,16 +21,19 @@ expect_text() {
 mkdir -p m/a other
 ln -s a m/alias
 ln -s ../other m/elsewhere
-expect_exit 0 "$PROGRAM" m
+expect_exit 3 "$PROGRAM" m
 expect_text out 'Surveyed 2 folders and 1 folder link.'
 expect_text out "/elsewhere/ -> $(pwd -P)/other"
+expect_text err 'not surveyed: /elsewhere/ leads out of the mirror'
+rm m/elsewhere
+expect_exit 0 "$PROGRAM" m
 
 # The name of a folder outside can't add a line to the report.
 forged=$(printf 'x\nThey make no loop.')
 mkdir -p trick "$forged"
 ln -s "../$forged" trick/out
 ln -s . trick/self
-expect_exit 1 "$PROGRAM" trick
+expect_exit 3 "$PROGRAM" trick
 if grep -q '^They make no loop' out; then echo "a name forged a line"; exit 1; fi
 
 expect_exit 2 "$PROGRAM" missing
@@ -85,3 +88,8 @@ expect_exit 2 "$PROGRAM" wide --robots
 expect_text err 'the rules would pass the 500 KiB'
 [ ! -s out ] || { echo "some of the rules were printed"; exit 1; }
 expect_exit 1 "$PROGRAM" wide
+
+# An error outranks an incomplete survey, since it leaves no answer at all.
+ln -s ../other wide/elsewhere
+expect_exit 2 "$PROGRAM" wide --robots
+expect_text err 'not surveyed: /elsewhere/ leads out of the mirror'
