@@ -18,6 +18,10 @@ expect_text() {
   grep -qF -- "$2" "$1" || { echo "expected '$2' in $1, but got: $(cat "$1")"; exit 1; }
 }
 
+expect_no_warning() {
+  if grep -q warning err; then echo "expected no warning, but got: $(cat err)"; exit 1; fi
+}
+
 mkdir -p m/a other
 ln -s a m/alias
 ln -s ../other m/elsewhere
@@ -72,9 +76,15 @@ ls -lRA --full-time m > before
 expect_exit 1 "$PROGRAM" m/
 ls -lRA --full-time m | diff before -
 
+# These counts match no link, which gets a warning unless the run ends with 2.
+echo '9000 /pub/alias/app.tar' > counts
+expect_exit 1 "$PROGRAM" m --counts counts
+expect_text err 'check --base'
+
 code=0
-"$PROGRAM" m > /dev/full 2> err || code=$?
+"$PROGRAM" m --counts counts > /dev/full 2> err || code=$?
 [ "$code" = 2 ] || { echo "lost output gave exit code $code"; exit 1; }
+expect_no_warning
 
 # Two links at each of 13 levels give the last folder 16,383 addresses, which take 640 KiB of rules.
 mkdir -p wide/0
@@ -84,8 +94,9 @@ for level in $(seq 13); do
   ln -s "../$level" "wide/$((level - 1))/r"
 done
 ln -s . wide/13/s
-expect_exit 2 "$PROGRAM" wide --robots
+expect_exit 2 "$PROGRAM" wide --robots --counts counts
 expect_text err 'the rules would pass the 500 KiB'
+expect_no_warning
 [ ! -s out ] || { echo "some of the rules were printed"; exit 1; }
 expect_exit 1 "$PROGRAM" wide
 
