@@ -58,6 +58,20 @@ fn name_unsurveyed(survey: Survey) {
   }
 }
 
+fn warn_about_base() {
+  io.print_error(
+    "linktraps: warning: no request passes through a folder link, so the counts didn't affect the choice: check --base"
+  )
+}
+
+spec fn deserves_warning(survey: Survey) -> Bool {
+  survey.traffic.total > 0
+    and (any is_excluded in survey.is_excluded { is_excluded })
+    and every link in 0..survey.scan.mirror.edges.size {
+      survey.traffic.requests_through(link) == 0
+    }
+}
+
 fn run(options: Options, take base: List<Text>) -> Outcome {
   // So what's proved of the two texts is true of the output, for the mirror that was scanned.
   claim if succeeds and options.robots {
@@ -75,6 +89,11 @@ fn run(options: Options, take base: List<Text>) -> Outcome {
   claim before report(shown, _) {
     any scan(_) returned found { identical(shown.scan, found) }
   }
+
+  // The warning is given exactly when it's deserved and there's no error, and it comes last.
+  claim (warn_about_base called)
+    == (succeeds and any Survey.new(_, _) returned survey { deserves_warning(survey) })
+  claim before io.print_error(_) { warn_about_base never returned _ }
 
   // The counts are opened first, so that a mistyped name doesn't waste a long scan.
   counts: io.Reader? = if options.counts is some(file) {

@@ -96,6 +96,9 @@ class Mirror:
             end = identity(root) if identity(path) in self.above else identity(path)
             self.edge_of[path] = identity(os.path.dirname(path)), end
 
+    def has_loop(self):
+        return has_loop(list(self.edge_of.values()))
+
     def address_of(self, path):
         return spell(self.base + path[len(self.root) :] + b"/")
 
@@ -175,16 +178,47 @@ def make_counts(rng, mirror):
     return requests, 7 * len(strays), "".join(lines)
 
 
-def survey(mirror, counts, *options):
+WARNING = (
+    "linktraps: warning: no request passes through a folder link,"
+    " so the counts didn't affect the choice: check --base\n"
+)
+
+
+def survey(mirror, counts, *options, warns):
     command = [os.environ["PROGRAM"], mirror.root, "--counts", "-", *options]
     if mirror.base:
         command += ["--base", spell(mirror.base)]
     run = subprocess.run(command, input=counts, capture_output=True, text=True, timeout=60)
-    code = 3 if mirror.outside else int(has_loop(list(mirror.edge_of.values())))
+    code = 3 if mirror.outside else int(mirror.has_loop())
     addresses = map(mirror.address_of, mirror.outside)
     stderr = "".join(f"linktraps: not surveyed: {each} leads out of the mirror\n" for each in addresses)
-    assert (run.returncode, run.stderr) == (code, stderr), run
+    assert (run.returncode, run.stderr) == (code, stderr + (WARNING if warns else "")), run
     return run.stdout
+
+
+def deserves_warning(mirror, requests, elsewhere):
+    total = sum(request.count for request in requests) + elsewhere
+    return total > 0 and mirror.has_loop() and not any(links and count for _, links, count in requests)
+
+
+# The log is for another base, below the given one or beside it, but a few lines may match by chance.
+def check_wrong_base(rng, mirror, requests):
+    logged_base = mirror.base + rng.choice([b"/forgotten", b"x"]) if mirror.base else b"/forgotten"
+    missed = rng.sample(requests, min(len(requests), rng.choice([0, 1, 9, 9])))
+    matched = rng.sample(requests, min(len(requests), rng.choice([0, 1, 2])))
+    lines = [f"{count} {as_logged(rng, logged_base + path)}\n" for path, _, count in missed]
+    lines += [f"{count} {as_logged(rng, mirror.base + path)}\n" for path, _, count in matched]
+    rng.shuffle(lines)
+
+    warns = deserves_warning(mirror, matched, sum(request.count for request in missed))
+    survey(mirror, "".join(lines), warns=warns)
+    rules = survey(mirror, "".join(lines), "--robots", warns=warns)
+    if warns:
+        assert rules == survey(mirror, "", "--robots", warns=False), "the counts did affect the choice"
+
+    seen["a warning"] += warns
+    seen["a warning though a line names a link"] += warns and any(r.links for r in matched)
+    seen["a stray match"] += mirror.has_loop() and any(r.links and r.count for r in matched)
 
 
 def with_noun(count, one, many):
@@ -322,8 +356,9 @@ def check(seed, make):
     mirror = Mirror(root, *make(rng, root), base=rng.choice(BASES))
     requests, elsewhere, counts = make_counts(rng, mirror)
     top, options = rng.choice([(5, []), (0, ["--top", "0"]), (99, ["--top", "99"])])
+    warns = deserves_warning(mirror, requests, elsewhere)
 
-    summary, *sections = re.split(r"(?<=\n)\n", survey(mirror, counts, *options))
+    summary, *sections = re.split(r"(?<=\n)\n", survey(mirror, counts, *options, warns=warns))
     if mirror.outside:
         check_outside(mirror, sections.pop())
     lines_below = check_regions(mirror, sections)
@@ -335,7 +370,8 @@ def check(seed, make):
     ], summary
     for link, lines in lines_below.items():
         assert lines == expected_usage(mirror, requests, link, top), (link, lines)
-    check_robots(mirror, survey(mirror, counts, "--robots"), excluded)
+    check_robots(mirror, survey(mirror, counts, "--robots", warns=warns), excluded)
+    check_wrong_base(rng, mirror, requests)
 
     seen["a request through two exclusions"] += any(len(r.links & excluded) > 1 for r in requests)
     seen["an exclusion with many addresses"] += any(len(lines) > 6 for lines in lines_below.values())
