@@ -12,9 +12,6 @@
 - **What should `--robots` do when the rules don't fit?** It prints none. Sixty daily snapshots, each
   with a `previous` and a `latest` link, are enough for that. The alternatives are wildcards, which
   may hide other files, or a choice of links that aims for few addresses.
-- **Should counts that match nothing get a warning?** They get none. If `--base` is forgotten, every
-  exclusion "affects no requests". If it's wrong, the report tallies the requests outside it, but
-  `--robots` doesn't.
 
 ## Rules that must always hold
 1. With the exclusions applied, a crawler can't go around forever.
@@ -28,6 +25,9 @@
    loops were found.
 8. A crawler that obeys the `--robots` rules is kept from the excluded links, by every address, and
    from nothing else. The rules are printed whole or not at all.
+9. The warning to check `--base` is given exactly when the counts add up to more than 0, a link is
+   excluded, no request passes through any surveyed folder link, excluded or not, and the run doesn't
+   end with 2. It's the last line on standard error, and changes no answer.
 
 ## Other rules that a user would notice
 - The choice aims for the least sum of the excluded links' requests, in which a request through two
@@ -56,6 +56,8 @@
 - In the counts, blank lines and lines that begin with `#` are skipped. A line that doesn't begin
   with a count is an error, and so is a total over 2^63 - 1. An address that's malformed or outside
   `--base` is tallied in the summary, and doesn't affect the choice.
+- A line with a count of 0 isn't a request, so it doesn't silence the warning. The warning follows
+  the output, so a run that a signal kills first, as a closed pipe may, doesn't give it.
 - `--robots` gives a name with punctuation in two spellings, such as `c++` and `c%2B%2B`. A crawl may
   start in any folder, so an address may change from one spelling to the other once, at any name. It
   fails, and prints no rules, if they'd pass the 500 KiB that RFC 9309 has crawlers read.

@@ -56,6 +56,10 @@ changing, or a link leads out of it. Such a link is named, but never followed or
 a file, a broken link, a link to a folder above the mirror and one that finally resolves inside don't
 lead out. Run it as the web server's user, so that it sees what visitors see.
 
+If the counts have requests and a link is excluded, but no request passes through any surveyed folder
+link, the last line on standard error warns you to check `--base`. One stray match silences the
+warning, so its absence doesn't show that the base is right.
+
 A mirror of 200,000 folders and a million files and links took 4 s and 155 MB. A single region of
 200,000 random links took 30 s, and a region's time can grow with the square of its links.
 
@@ -98,6 +102,9 @@ that passes is only tested, and so is that two regions are never shown as one.
   for each exclusion, and the number affected, are worked out from exactly those. Reading the lines,
   matching `--base`, merging the spellings of an address, and ranking and printing the results are
   only tested.
+- **The warning about `--base`** (src/main.stet). It's given exactly when the counts add up to more
+  than 0, a link is excluded, no request was counted for any link and there's no error. The claims on
+  the exit code and the output hold with it or without. Its wording is only tested.
 
 The proofs that nothing else is hidden and that requests are counted rightly suppose that no folder
 has two entries with the same name.

@@ -111,6 +111,9 @@ fn run(options: Options, take base: List<Text>) -> Outcome {
   style = Style { has_counts: options.counts is not none, max_addresses: options.top }
   output = if options.robots { robots_txt(survey) } else { report(survey, style) }
   io.with_stdout(add => add(output))
+
+  // This waits for the output, since losing that is an error.
+  if survey.counts_missed_every_link() { warn_about_base() }
   outcome_of(survey)
 }
 

@@ -37,3 +37,10 @@ pub fn Survey.new(take scan: Scan, take traffic: Traffic) -> Survey {
 pub fn Survey.address_of(self, names: [Text]) -> Text {
   "/{address.spell(@traffic.base)}{address.spell(names)}"
 }
+
+// Whether links were excluded though none had a request, which is what a wrong base looks like.
+pub fn Survey.counts_missed_every_link(self) -> Bool {
+  @traffic.total > 0
+    and @is_excluded.has(true)
+    and @traffic.counts(@scan.mirror).all(count => count == 0)
+}
