@@ -1,21 +1,12 @@
 # Notes
 
 ## Open questions about the spec
-- **What wins, "few" or "little-used"?** We say little-used. Any number of unused links is excluded
-  sooner than one that has a request, and the number of links only settles ties.
-- **Is a folder reachable if the server doesn't list it?** We say yes. But nginx and Apache usually
-  leave names like `.disk` out of a listing, so if `docs/iso -> ../.disk/iso` is excluded, a crawler
-  loses those files. The alternative is to spare such links, which can't always end the loop.
-- **How many spellings should `--robots` cover?** We give two. Go's file server has a third, in which
-  `c++(1)` is `c++%281%29`. wget still stops there, but a crawler that compares bytes wouldn't. Each
-  further spelling costs rules.
-- **What should `--robots` do when the rules don't fit?** It prints none. Sixty daily snapshots, each
-  with a `previous` and a `latest` link, are enough for that. The alternatives are wildcards, which
-  may hide other files, or a choice of links that aims for few addresses.
+None.
 
 ## Rules that must always hold
 1. With the exclusions applied, a crawler can't go around forever.
-2. Every real file of my mirror can still be reached.
+2. Every real file of my mirror can still be reached. A real folder counts as reachable even if the
+   server doesn't list it, as with `.disk`.
 3. Only symbolic links are excluded.
 4. No link is excluded for nothing: restoring any one brings a loop back.
 5. Every region with a loop is shown, with an endless path that really works.
@@ -23,13 +14,16 @@
 7. The survey changes nothing. Exit codes 0 and 1 mean that the whole mirror was read, and that no
    link leads out of it. Otherwise it's never called free of loops, and the exit code is 3, even if
    loops were found.
-8. A crawler that obeys the `--robots` rules is kept from the excluded links, by every address, and
-   from nothing else. The rules are printed whole or not at all.
+8. A crawler that obeys the `--robots` rules is kept from the excluded links, by every address in
+   the two spellings that they cover, and from nothing else. The rules use no wildcards, and are
+   printed whole or not at all.
 9. The warning to check `--base` is given exactly when the counts add up to more than 0, a link is
    excluded, no request passes through any surveyed folder link, excluded or not, and the run doesn't
    end with 2. It's the last line on standard error, and changes no answer.
 
 ## Other rules that a user would notice
+- Little-used wins over few. Any number of unused links is excluded sooner than one that has a
+  request, and the number of links only settles ties.
 - The choice aims for the least sum of the excluded links' requests, in which a request through two
   of them counts twice. The summary's "Requests affected" counts it once.
 - A link to its own folder or to one above it is always excluded, however popular.

@@ -57,11 +57,22 @@ a file, a broken link, a link to a folder above the mirror and one that finally 
 lead out. Run it as the web server's user, so that it sees what visitors see.
 
 If the counts have requests and a link is excluded, but no request passes through any surveyed folder
-link, the last line on standard error warns you to check `--base`. One stray match silences the
-warning, so its absence doesn't show that the base is right.
+link, the last line on standard error warns you to check `--base`.
 
-A mirror of 200,000 folders and a million files and links took 4 s and 155 MB. A single region of
-200,000 random links took 30 s, and a region's time can grow with the square of its links.
+## Limits
+
+- One stray match silences the warning, so its absence doesn't show that `--base` is right.
+- Little-used wins over few, so it may exclude many unused links to spare one that has a single
+  request.
+- A real folder counts as reachable even if the server doesn't list it. nginx and Apache usually leave
+  out names like `.disk`, so if `docs/iso -> ../.disk/iso` is excluded, a crawler loses those files.
+- `--robots` covers two spellings of a name, such as `c++(1)` and `c%2B%2B%281%29`. Go's file server
+  has a third, `c++%281%29`. wget still stops there, but a crawler that compares bytes wouldn't.
+- `--robots` uses no wildcards, since they may hide other files. If its rules would pass the 500 KiB
+  that crawlers read, it prints nothing and exits with 2. Sixty daily snapshots, each with a `previous`
+  and a `latest` link, can be enough for that. The report still lists the links.
+- A mirror of 200,000 folders and a million files and links took 4 s and 155 MB. A single region of
+  200,000 random links took 30 s, and a region's time can grow with the square of its links.
 
 ## How sure it is
 
