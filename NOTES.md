@@ -1,25 +1,33 @@
 # Notes
 
 ## Open questions about the spec
-None.
+- Should a request be followed sideways through a link to an unsurveyed folder above? With
+  `debian/parent -> ..`, the address `/debian/parent/ubuntu/self/` can reach another surveyed disk.
+  The ticket has such a link lead back down to one folder, so the request counts for `parent` and not
+  for `self`. It's among the "Requests affected" either way, since `parent` is always excluded.
 
 ## Rules that must always hold
 1. With the exclusions applied, a crawler can't go around forever.
 2. Every real file of my mirror can still be reached. A real folder counts as reachable even if the
-   server doesn't list it, as with `.disk`.
+   server doesn't list it, as with `.disk`. With `--follow`, that goes for every surveyed folder on
+   any disk: the last way in is never excluded, however little it's used.
 3. Only symbolic links are excluded.
 4. No link is excluded for nothing: restoring any one brings a loop back.
 5. Every region with a loop is shown, with an endless path that really works.
 6. The requests shown for an exclusion are exactly those that pass through that link.
 7. The survey changes nothing. Exit codes 0 and 1 mean that the whole mirror was read, and that no
    link leads out of it. Otherwise it's never called free of loops, and the exit code is 3, even if
-   loops were found.
+   loops were found. With `--follow`, links may lead out, and 0 and 1 mean that every folder which a
+   crawler can still reach was read.
 8. A crawler that obeys the `--robots` rules is kept from the excluded links, by every address in
    the two spellings that they cover, and from nothing else. The rules use no wildcards, and are
    printed whole or not at all.
 9. The warning to check `--base` is given exactly when the counts add up to more than 0, a link is
    excluded, no request passes through any surveyed folder link, excluded or not, and the run doesn't
    end with 2. It's the last line on standard error, and changes no answer.
+10. A survey is refused, with 2 and nothing on standard output, exactly when no choice both ends
+    every loop and leaves a way in to every folder. That can only happen with `--follow`.
+11. Without `--follow`, or when no link leads out, the option makes no difference to any answer.
 
 ## Other rules that a user would notice
 - Little-used wins over few. Any number of unused links is excluded sooner than one that has a
@@ -46,7 +54,7 @@ None.
   decoded, `.` and `..` are resolved, and equal addresses are added up. The escapes include an access
   log's `\xC3`, `\"` and `\\`, so a name's own backslash is best written `%5C`.
 - A request counts once for each link that it crosses, even if it went around a loop or its file is
-  gone. It isn't followed past a link that leads out.
+  gone. Without `--follow`, it isn't followed past a link that leads out.
 - In the counts, blank lines and lines that begin with `#` are skipped. A line that doesn't begin
   with a count is an error, and so is a total over 2^63 - 1. An address that's malformed or outside
   `--base` is tallied in the summary, and doesn't affect the choice.
@@ -55,3 +63,23 @@ None.
 - `--robots` gives a name with punctuation in two spellings, such as `c++` and `c%2B%2B`. A crawl may
   start in any folder, so an address may change from one spelling to the other once, at any name. It
   fails, and prints no rules, if they'd pass the 500 KiB that RFC 9309 has crawlers read.
+
+### With `--follow`
+- The target of a link that leads out is surveyed with all that's below it, and its links are
+  followed in turn. A real folder counts once, however many targets hold it.
+- A link to a folder above itself or above the mirror adds nothing to the survey, and is always
+  excluded. If its target is unsurveyed and not above the mirror, it leads back down to the topmost
+  surveyed folder that holds it, and the report calls the target `a folder above it`.
+- The aim of the choice is the same, among the choices that leave a way in. A link that every such
+  choice excludes, or that's a folder's last way in, isn't one of the 12 "links to choose among".
+- A refusal names the top of an outside tree. It looks for one that no choice can reach. If each can
+  be reached, but not all at once, it names one that's lost to the others. Unreadable places are
+  named before it, since another way in may be behind them.
+- The outside folders are part of each reading. An unreadable place there is named by its real path.
+  A target that can't be opened counts as a folder, and as one such place. If no two readings agree,
+  it's the mirror that's named, wherever the change was.
+- A folder is shown by an address that crosses no excluded link: the one with the fewest links, then
+  the fewest names, then the first in byte order, name by name, before escaping. A link is shown by
+  its folder's address and its own name, and if it's stored outside, by `Stored at` its real path.
+- The report ends with each surveyed outside folder whose parent isn't surveyed, in byte order of
+  their real paths.
