@@ -21,7 +21,8 @@ pub fn choose(mirror: Mirror, regions: [Region], requests: [Int]) -> List<Bool> 
 
 fn propose(mirror: Mirror, regions: [Region], requests: [Int]) -> List<Bool> {
   // One request outweighs all the links together, so their number only settles ties.
-  costs = requests.map(count => i128(count) * (mirror.link_count() + 1) + 1)
+  request_cost = mirror.link_count() + 1
+  costs = requests.map(count => i128(count) * request_cost + 1)
   var maze = Maze.new(mirror), is_excluded = List.filled(mirror.edges.size, false)
   for region in regions {
     // A link that loops by real folders alone has to go, however popular it is.

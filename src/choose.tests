@@ -57,7 +57,7 @@ test "no visitor loses a link if hiding unused ones would do" (sketch: Sketch) {
 
 // Tries every set of links, and returns the least requests and then links that leave no loop.
 fn least_harm(mirror: Mirror, requests: [Int]) -> (Int, Int) {
-  first_link = mirror.parent_edges.size
+  first_link = mirror.edges.size - mirror.link_count()
   var least = (Int.max_value(), 0)
   for choice in 0..1 << mirror.link_count() {
     is_excluded = List.filled_by(

@@ -17,7 +17,10 @@ pub fn Maze.new(mirror: Mirror) -> Maze {
     backward: Search.new(mirror.folder_count()),
   }
 
-  for edge in mirror.parent_edges { maze.open(edge) }
+  for at, edge in mirror.edges {
+    if not edge.is_link() { maze.open(at) }
+  }
+
   maze
 }
 

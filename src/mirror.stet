@@ -1,5 +1,8 @@
 // A mirror as a crawler sees it: the real folders are the nodes, and each name that leads from one
 // to another is an edge. Folders and edges are numbered from 0, in the order that they're added.
+//
+// The real folders make trees. One is the mirror's own, and any others are outside it, where only
+// links lead.
 import system
 
 pub const top = 0  // The number of the mirror's own folder.
@@ -7,7 +10,8 @@ pub const top = 0  // The number of the mirror's own folder.
 pub type EdgeKind =
   | subfolder
   | link
-  // A link to a folder above the mirror, with the names that lead from there back down to the top.
+  // A link to an unsurveyed folder above the top of a tree, with the names that lead from there
+  // back down to that top.
   | link_above(List<Text>)
 
 // Names are spelled as `system.decode_file_name` gives them, so they may stand for any bytes.
@@ -35,22 +39,25 @@ pub spec fn has_distinct_names(edges: [Edge]) -> Bool {
 
 pub type Mirror {
   pub readonly edges: List<Edge> = [],
-  // For each folder but the top, its parent's edge to it. Folder 1 has the first.
-  pub readonly parent_edges: List<Size> = [],
+  // For each folder, its parent's edge to it. The top of a tree has none.
+  pub readonly parent_edges: List<Size?> = [none],
+  // The top of each outside tree, with its real, absolute path.
+  pub readonly outside_tops: Map<Int, Text> = Map(),
   edges_by_name: Map<(Int, Text), Size> = Map(),
 }
-  // Each folder is a real subfolder of an earlier one.
-  claim every at, edge in @parent_edges {
-    edge < @edges.size
-      and @edges[edge].kind is :subfolder
-      and @edges[edge].to == at + 1
-      and @edges[edge].from <= at
+  claim @parent_edges.size > 0
+
+  // A folder that has a parent is a real subfolder of it.
+  claim every folder, parent_edge in @parent_edges {
+    if parent_edge is some(edge) {
+      edge < @edges.size and @edges[edge].kind is :subfolder and @edges[edge].to == folder
+    }
   }
 
   // Edges join known folders, and it takes a link to lead back to an earlier one.
   claim every edge in @edges {
-    edge.from <= @parent_edges.size
-      and edge.to <= @parent_edges.size
+    edge.from < @parent_edges.size
+      and edge.to < @parent_edges.size
       and (edge.kind is not :subfolder or edge.from < edge.to)
   }
 
@@ -62,9 +69,9 @@ pub type Mirror {
 
 pub fn Mirror.new() -> Mirror { Mirror {} }
 
-pub fn Mirror.folder_count(self) -> Int { @parent_edges.size + 1 }
+pub fn Mirror.folder_count(self) -> Int { @parent_edges.size }
 
-pub fn Mirror.link_count(self) -> Int { @edges.size - @parent_edges.size }
+pub fn Mirror.link_count(self) -> Int { @edges.count(edge => edge.is_link()) }
 
 // Returns the new folder's number.
 pub fn Mirror.add_folder(edit self, parent: Size, name: Str) -> Size {
@@ -74,6 +81,14 @@ pub fn Mirror.add_folder(edit self, parent: Size, name: Str) -> Size {
   @edges_by_name[(parent, name)] = @edges.size
   @parent_edges.push(@edges.size)
   @edges.push(Edge { from: parent, name, to: folder, kind: :subfolder })
+  folder
+}
+
+// Begins a tree outside the mirror, and returns the new folder's number.
+pub fn Mirror.add_outside_top(edit self, real_path: Str) -> Size {
+  folder = @folder_count()
+  @parent_edges.push(none)
+  @outside_tops[folder] = real_path
   folder
 }
 
@@ -105,20 +120,26 @@ pub fn Mirror.real_folder_at(self, names: [Text]) -> Size? {
   folder
 }
 
-// The names that lead from the top to a folder without any link.
+// The top of the tree that a folder is in.
+pub fn Mirror.top_of(self, folder: Size) -> Size {
+  var at = folder
+  while @parent_edges[at] is some(edge) { at = @edges[edge].from }
+  at
+}
+
+// The names that lead to a folder from the top of its tree, without any link.
 pub fn Mirror.path_to(self, folder: Int) -> List<Text> {
   var names = List<Text>(), at = folder
-  while at != top {
-    edge = @edges[@parent_edges[at - 1]]
-    names.push(edge.name)
-    at = edge.from
+  while @parent_edges[at] is some(edge) {
+    names.push(@edges[edge].name)
+    at = @edges[edge].from
   }
 
   names.reverse()
   names
 }
 
-// The names that lead from the top to where a link or a subfolder is stored.
+// The names that lead from the top of its tree to where a link or a subfolder is stored.
 pub fn Mirror.path_of(self, edge: Int) -> List<Text> {
   var names = @path_to(@edges[edge].from)
   names.push(@edges[edge].name)

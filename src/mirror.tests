@@ -20,3 +20,10 @@ test "a link above the mirror is crossed by coming back down" {
   up = Edge { from: top, name: "up", to: top, kind: :link_above(["www", "mirror"]) }
   expect up.is_link() and up.names() == names_in("up/www/mirror")
 }
+
+test "an outside tree has a top of its own" {
+  mirror = mirror_of(["a", "a/out -> @disk/b/c"])
+  expect mirror.folder_count() == 5 and mirror.link_count() == 1
+  expect mirror.outside_tops == Map.of_pairs([(2, "/disk")])
+  expect mirror.top_of(1) == top and mirror.top_of(4) == 2 and mirror.path_to(4) == names_in("b/c")
+}

@@ -48,7 +48,7 @@ pub spec fn is_reachable(edges: [Edge], is_excluded: [Bool], folder: Int) -> Boo
 pub spec fn keeps_promises(mirror: Mirror, is_excluded: [Bool]) -> Bool {
   is_excluded.size == mirror.edges.size
     and not has_loop(mirror.edges, is_excluded)
-    and (every folder in 0..=mirror.parent_edges.size {
+    and (every folder in 0..mirror.parent_edges.size {
       is_reachable(mirror.edges, is_excluded, folder)
     })
     and every at in 0..is_excluded.size {
@@ -64,8 +64,10 @@ pub fn check(mirror: Mirror, is_excluded: [Bool]) -> Bool {
   require is_excluded.size == mirror.edges.size
   claim if result { keeps_promises(mirror, is_excluded) }
 
+  heights = find_heights(mirror, is_excluded) else return false
   excludes_only_links(mirror, is_excluded)
-    and leaves_no_loop(mirror, is_excluded)
+    and leaves_no_loop(mirror, is_excluded, heights)
+    and reaches_every_folder(mirror, is_excluded, heights)
     and needs_each_exclusion(mirror, is_excluded)
 }
 
@@ -77,52 +79,35 @@ fn excludes_only_links(mirror: Mirror, is_excluded: [Bool]) -> Bool {
     }
   }
 
-  claim if result {
-    every folder in 0..=mirror.parent_edges.size { is_reachable(mirror.edges, is_excluded, folder) }
-  }
-
   for at, edge in mirror.edges {
     if is_excluded[at] and not edge.is_link() { return false }
-  }
-
-  prove every folder in 0..=mirror.parent_edges.size {
-    is_reachable(mirror.edges, is_excluded, folder)
-  } by {
-    real_path_stays_open(mirror, is_excluded, folder)
   }
 
   true
 }
 
-// The way from the top to a folder by real subfolders, which no exclusion of links can block.
-spec fn real_walk(mirror: Mirror, folder: Int) -> [Int] {
-  decreases folder
-
-  if not 0 < folder <= mirror.parent_edges.size { return [] }
-  edge: Int = mirror.parent_edges[folder - 1]
-  real_walk(mirror, mirror.edges[edge].from) + [edge]
-}
-
-proof fn real_path_stays_open(mirror: Mirror, is_excluded: [Bool], folder: Int) {
-  require is_excluded.size == mirror.edges.size, 0 <= folder <= mirror.parent_edges.size
-  require every at, edge in mirror.edges {
-    if is_excluded[at] { edge.kind is not :subfolder }
+// If each folder but the top has an open edge from a higher one, going back by those ends at the
+// top.
+fn reaches_every_folder(mirror: Mirror, is_excluded: [Bool], heights: [Int]) -> Bool {
+  require is_excluded.size == mirror.edges.size, heights.size == mirror.folder_count()
+  claim if result {
+    every folder in 0..mirror.parent_edges.size { is_reachable(mirror.edges, is_excluded, folder) }
   }
 
-  claim leads_to(mirror.edges, is_excluded, real_walk(mirror, folder), folder)
-  decreases folder
-
-  if folder > 0 {
-    real_path_stays_open(mirror, is_excluded, mirror.edges[mirror.parent_edges[folder - 1]].from)
+  var has_way_in = List.filled(mirror.folder_count(), false)
+  has_way_in[top] = true
+  for at, edge in mirror.edges {
+    if not is_excluded[at] and heights[edge.from] > heights[edge.to] { has_way_in[edge.to] = true }
   }
+
+  not has_way_in.has(false)
 }
 
 // If the folders can be given heights so that every open edge goes down, no walk comes back.
-fn leaves_no_loop(mirror: Mirror, is_excluded: [Bool]) -> Bool {
+fn leaves_no_loop(mirror: Mirror, is_excluded: [Bool], heights: [Int]) -> Bool {
   require is_excluded.size == mirror.edges.size
   claim if result { not has_loop(mirror.edges, is_excluded) }
 
-  heights = find_heights(mirror, is_excluded) else return false
   for at, edge in mirror.edges {
     if not is_excluded[at] and heights[edge.from] <= heights[edge.to] { return false }
   }

@@ -46,7 +46,7 @@ pub fn find_regions(mirror: Mirror) -> List<Region> {
     panic("no edge leads to a later component")
   }
 
-  // Real folders make a tree, so a component has a loop exactly when it has a link inside it.
+  // Real folders make trees, so a component has a loop exactly when it has a link inside it.
   links_by_component = inner_links(mirror.edges, labels)
   var maze = Maze.new(mirror)
   for _, links in links_by_component {

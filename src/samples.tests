@@ -8,6 +8,12 @@ pub fn names_in(path: Str) -> List<Text> {
 fn make_folders(edit mirror: Mirror, names: [Text]) -> Size {
   var folder: Size = top
   for name in names {
+    if name.strip_prefix("@") is some(disk) {
+      known = mirror.outside_tops.keys().filter(each => mirror.outside_tops[each] == "/{disk}")
+      folder = if known is [found] { found } else { mirror.add_outside_top("/{disk}") }
+      continue
+    }
+
     folder = match mirror.edge_named(folder, name) {
       some(edge) => mirror.edges[edge].to
       none => mirror.add_folder(folder, name)
@@ -18,7 +24,8 @@ fn make_folders(edit mirror: Mirror, names: [Text]) -> Size {
 }
 
 // Each line is a folder, such as "a/b", or a link with its target from the top, such as
-// "a/b/back -> /a". Every folder that's mentioned is made.
+// "a/b/back -> /a". Every folder that's mentioned is made. A path such as "@disk/a" is in the
+// outside tree /disk.
 pub fn mirror_of(lines: [Str]) -> Mirror {
   var mirror = Mirror.new()
   for line in lines {
@@ -44,9 +51,19 @@ pub type Parents = List<u8> where it.size <= 9
 pub type Links = List<SketchLink> where it.size <= 24
 
 // Folder n is named dn, and link n is named ln.
-pub fn Sketch.mirror(self) -> Mirror {
+pub fn Sketch.mirror(self) -> Mirror { @with_outside_tops([]) }
+
+// The folders with these numbers have no parent, and are outside the mirror.
+pub fn Sketch.with_outside_tops(self, tops: [Int]) -> Mirror {
   var mirror = Mirror.new()
-  for at, parent in @parents { _ = mirror.add_folder(Int(parent) % (at + 1), "d{at + 1}") }
+  for at, parent in @parents {
+    _ = if tops.has(at + 1) {
+      mirror.add_outside_top("/d{at + 1}")
+    } else {
+      mirror.add_folder(Int(parent) % (at + 1), "d{at + 1}")
+    }
+  }
+
   count = mirror.folder_count()
   for at, link in @links {
     from = Int(link.from) % count
@@ -83,6 +100,17 @@ pub fn loops(mirror: Mirror, is_open: fn(Int) -> Bool) -> Bool {
   }
 
   false
+}
+
+pub fn reaches_all(mirror: Mirror, is_open: fn(Int) -> Bool) -> Bool {
+  not ways(mirror, is_open)[top][1..].has(false)
+}
+
+// The flags for the edges, given a bit for each link. A sketch has its links last.
+pub fn flags_of(mirror: Mirror, choice: Int) -> List<Bool> {
+  count = mirror.link_count()
+  List.filled(mirror.edges.size - count, false)
+    + List.filled_by(count, link => ((choice >> link) & 1) == 1)
 }
 
 pub fn goes_around(mirror: Mirror, edges: [Int]) -> Bool {
