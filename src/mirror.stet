@@ -3,6 +3,7 @@
 //
 // The real folders make trees. One is the mirror's own, and any others are outside it, where only
 // links lead.
+import graph
 import system
 
 pub const top = 0  // The number of the mirror's own folder.
@@ -144,4 +145,30 @@ pub fn Mirror.path_of(self, edge: Int) -> List<Text> {
   var names = @path_to(@edges[edge].from)
   names.push(@edges[edge].name)
   names
+}
+
+// Whether an edge can be what first brings a crawler to a folder, once there's no loop. A subfolder
+// has to come after its parent, so a link is an entrance only to the top of a tree.
+pub fn Mirror.is_entrance(self, edge: Int) -> Bool {
+  not @edges[edge].is_link() or @parent_edges[@edges[edge].to] is none
+}
+
+// Lists the edges that leave each folder.
+pub fn Mirror.exits(self, is_wanted: fn(Int) -> Bool) -> List<List<Int>> {
+  var exits = List.filled(@folder_count(), List<Int>())
+  for at, edge in @edges {
+    if is_wanted(at) { exits[edge.from].push(at) }
+  }
+
+  exits
+}
+
+pub fn Mirror.graph_of(self, is_wanted: fn(Int) -> Bool) -> graph.Graph {
+  var pairs = List<(Int, Int)>()
+  for at, edge in @edges {
+    if is_wanted(at) { pairs.push((edge.from, edge.to)) }
+  }
+
+  graph.Graph.from_edges(@folder_count(), pairs)
+    else panic("edges join known folders, and there are fewer than a billion")
 }

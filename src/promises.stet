@@ -1,6 +1,5 @@
 // The spec's promises about a list of exclusions, and a check that's proved to accept only lists
 // that keep them. The searches that it calls needn't be right, since it verifies what they find.
-import graph
 import ./maze { Maze }
 import ./mirror { Edge, Mirror, top }
 
@@ -122,12 +121,7 @@ fn leaves_no_loop(mirror: Mirror, is_excluded: [Bool], heights: [Int]) -> Bool {
 }
 
 fn find_heights(mirror: Mirror, is_excluded: [Bool]) -> List<Int>? {
-  var pairs = List<(Int, Int)>()
-  for at, edge in mirror.edges {
-    if not is_excluded[at] { pairs.push((edge.from, edge.to)) }
-  }
-
-  open = try graph.Graph.from_edges(mirror.folder_count(), pairs)
+  open = mirror.graph_of(edge => not is_excluded[edge])
   lowest_first = open.reverse_toposort() catch _ { return none }
   var heights = List.filled(mirror.folder_count(), 0)
   for height, folder in lowest_first { heights[Int(folder)] = height }

@@ -1,6 +1,5 @@
 // The regions of a mirror where a visitor could go around forever. A region is as large as it can
 // be while each of its folders leads to all the others, so every loop lies within one region.
-import graph
 import ./maze { Maze }
 import ./mirror { Edge, Mirror }
 import ./promises { Walk, is_circle, is_loop, is_walk, keeps_promises, none_excluded }
@@ -37,10 +36,7 @@ pub spec fn covers_every_loop(regions: [Region], edges: [Edge]) -> Bool {
 pub fn find_regions(mirror: Mirror) -> List<Region> {
   claim covers_every_loop(result, mirror.edges)
 
-  pairs: List<(Int, Int)> = mirror.edges.map(edge => (edge.from, edge.to))
-  folders = graph.Graph.from_edges(mirror.folder_count(), pairs)
-    else panic("edges join known folders, and there are fewer than a billion")
-  components = folders.strongly_connected_components()
+  components = mirror.graph_of(_ => true).strongly_connected_components()
   labels = components.labels
   if mirror.edges.any(edge => labels[edge.from] < labels[edge.to]) {
     panic("no edge leads to a later component")

@@ -1,0 +1,79 @@
+// Whether every loop can be ended while every folder keeps a way in.
+//
+// It can be exactly when entrances alone lead to every folder. If they do, one entrance for each
+// folder makes a tree. If they don't, each folder that's left over has an edge from another such
+// folder that has to stay open, and those edges make a loop.
+import printf
+import system
+import ./maze { Maze }
+import ./mirror { Mirror, top }
+
+pub data Stranded { real_path: Text }
+
+Stranded is Shown {
+  fn text(self) -> LogLine {
+    path = system.unquoted_line(printf.replace_control_chars(@real_path))
+    "can't end every loop and still reach {path}"
+  }
+}
+
+pub fn refuse_if_stranded(mirror: Mirror) {
+  if mirror.outside_tops.is_empty() { return }
+
+  is_entered = mirror.graph_of(edge => mirror.is_entrance(edge)).reached([top])
+  if is_entered.has(false) {
+    fail Stranded { real_path: mirror.outside_tops[top_to_name(mirror)] }
+  }
+}
+
+// A folder may be lost to one choice and not to another, so this looks for one that's lost even to
+// a crawl that's aimed at it. There's none if each can be reached, but not all at once.
+fn top_to_name(mirror: Mirror) -> Int {
+  var is_reached = crawl(mirror, _ => true)
+
+  // A tree that's entered below its top is the cause, and the others only lie behind one.
+  entered_trees = Set.of(
+    mirror.edges.filter(edge => is_reached[edge.to]).map(edge => Int(mirror.top_of(edge.to)))
+  )
+  lost = mirror.outside_tops.keys()
+    .filter(folder => not is_reached[folder])
+    .sorted_by(folder => not entered_trees.has(folder))
+  for goal in lost {
+    if is_reached[goal] { continue }
+
+    // From a folder below the goal, every way to the goal is a loop.
+    aimed = crawl(mirror, folder => folder == goal or mirror.top_of(folder) != goal)
+    if not aimed[goal] { return goal }
+    for folder, edit reached in is_reached { reached = reached or aimed[folder] }
+  }
+
+  lost[0]
+}
+
+// Returns whether each folder is reached from the top, by opening links only where they make no
+// loop. Entrances go first, since they never stand in another link's way.
+fn crawl(mirror: Mirror, may_enter: fn(Size) -> Bool) -> List<Bool> {
+  exits = mirror.exits(_ => true)
+  var maze = Maze.new(mirror), is_reached = List.filled(mirror.folder_count(), false)
+  var waiting = Deque<Int>(), folder: Size? = top
+  while folder is some(from) {
+    is_reached[from] = true
+    for exit in exits[from] {
+      if mirror.is_entrance(exit) { waiting.push_front(exit) } else { waiting.push_back(exit) }
+    }
+
+    folder = none
+    while folder is none and waiting.pop_front() is some(exit) {
+      edge = mirror.edges[exit]
+      if is_reached[edge.to] or not may_enter(edge.to) { continue }
+      if edge.is_link() {
+        if maze.loop_through(exit) is not none { continue }
+        maze.open(exit)
+      }
+
+      folder = edge.to
+    }
+  }
+
+  is_reached
+}
