@@ -1,10 +1,12 @@
 // Chooses the links to exclude, so that few requests are affected, and then so that few links are.
 // Finding the very best choice is NP-hard (it's a minimum feedback arc set), so that's only done
-// for small regions.
+// for small regions. Every folder keeps a way in.
 import ./maze { Maze }
 import ./mirror { Mirror }
 import ./promises
 import ./regions { Region }
+import ./stranded { refuse_if_stranded }
+import ./ways_in { WaysLeft, doomed_links, reserve_ways_in }
 
 // Trying every choice among this many links takes about a millisecond at worst.
 const max_exact_links = 12
@@ -12,8 +14,9 @@ const max_exact_links = 12
 // `requests` says how many requests pass through each edge. Returns whether each is excluded.
 pub fn choose(mirror: Mirror, regions: [Region], requests: [Int]) -> List<Bool> {
   require requests.size == mirror.edges.size
-  claim promises.keeps_promises(mirror, result)
+  claim if succeeds { promises.keeps_promises(mirror, result) }
 
+  refuse_if_stranded(mirror)
   is_excluded = propose(mirror, regions, requests)
   if not promises.check(mirror, is_excluded) { panic("the exclusions failed their check") }
   is_excluded
@@ -23,19 +26,31 @@ fn propose(mirror: Mirror, regions: [Region], requests: [Int]) -> List<Bool> {
   // One request outweighs all the links together, so their number only settles ties.
   request_cost = mirror.link_count() + 1
   costs = requests.map(count => i128(count) * request_cost + 1)
-  var maze = Maze.new(mirror), is_excluded = List.filled(mirror.edges.size, false)
+  var is_excluded = doomed_links(mirror)
+  reserved = reserve_ways_in(mirror, is_excluded, costs)
+  var maze = Maze.new(mirror), ways_left = WaysLeft.new(mirror, is_excluded)
   for region in regions {
-    // A link that loops by real folders alone has to go, however popular it is.
+    // A doomed link goes however popular it is, and a last way in stays however little it's used.
     var candidates = List<Int>()
     for link in region.links {
-      if maze.loop_through(link) is none { candidates.push(link) } else { is_excluded[link] = true }
+      if is_excluded[link] { continue }
+      if ways_left.is_last(link) { maze.open(link) } else { candidates.push(link) }
     }
 
     candidates.sort_by(link => -costs[link])
-    var excluded = cheap_exclusions(edit maze, candidates, costs)
+
+    // The heuristic knows nothing of ways in, so it works around the reserved ones.
+    spared = candidates.filter(link => reserved.has(link))
+    others = candidates.filter(link => not reserved.has(link))
+    for link in spared { maze.open(link) }
+    var excluded = cheap_exclusions(edit maze, others, costs)
+    for link in reverse spared { maze.close(link) }
+
     if candidates.size <= max_exact_links {
       budget = total_cost(excluded, costs)
-      if cheapest_below(budget, edit maze, candidates, costs) is some(better) { excluded = better }
+      if cheapest_below(budget, edit maze, edit ways_left, candidates, costs) is some(better) {
+        excluded = better
+      }
     }
 
     for link in excluded { is_excluded[link] = true }
@@ -78,22 +93,32 @@ fn cheap_exclusions(edit maze: Maze, links: [Int], costs: [i128]) -> List<Int> {
   excluded.keys()
 }
 
-// Returns the cheapest exclusions among `links` that leave no loop, if they cost less than
-// `budget`. `links` are closed, and are closed again afterward.
-fn cheapest_below(budget: i128, edit maze: Maze, links: [Int], costs: [i128]) -> List<Int>? {
+// Returns the cheapest exclusions among `links` that leave no loop and a way in to each folder, if
+// they cost less than `budget`. `links` are closed, and are closed again afterward.
+fn cheapest_below(
+  budget: i128,
+  edit maze: Maze,
+  edit ways_left: WaysLeft,
+  links: [Int],
+  costs: [i128],
+) -> List<Int>? {
   if budget <= 0 { return none }
   link = links.first() else return []
 
   var if_kept: List<Int>? = none
   if maze.loop_through(link) is none {
     maze.open(link)
-    if_kept = cheapest_below(budget, edit maze, links[1..], costs)
+    if_kept = cheapest_below(budget, edit maze, edit ways_left, links[1..], costs)
     maze.close(link)
   }
 
+  if ways_left.is_last(link) { return if_kept }
+
   to_beat = if if_kept is some(excluded) { total_cost(excluded, costs) } else { budget }
-  var others =
-    cheapest_below(to_beat - costs[link], edit maze, links[1..], costs) else return if_kept
+  ways_left.exclude(link)
+  if_excluded = cheapest_below(to_beat - costs[link], edit maze, edit ways_left, links[1..], costs)
+  ways_left.restore(link)
+  var others = if_excluded else return if_kept
   others.push(link)
   others
 }

@@ -1,6 +1,8 @@
 import random
+import ./mirror { Edge }
 import ./regions { find_regions }
-import ./samples { Sketch, SketchLink, loops, mirror_of }
+import ./samples { Sketch, SketchLink, disks, flags_of, loops, mirror_of, reaches_all }
+import ./stranded { Stranded }
 
 // Returns the paths of the excluded links. A link that isn't in `counts` has no requests.
 fn exclusions(lines: [Str], counts: [(Str, Int)] = []) -> List<Text> {
@@ -55,17 +57,15 @@ test "no visitor loses a link if hiding unused ones would do" (sketch: Sketch) {
   }
 }
 
-// Tries every set of links, and returns the least requests and then links that leave no loop.
+// Tries every set of links, and returns the least requests and then links that leave no loop and
+// reach every folder.
 fn least_harm(mirror: Mirror, requests: [Int]) -> (Int, Int) {
-  first_link = mirror.edges.size - mirror.link_count()
   var least = (Int.max_value(), 0)
   for choice in 0..1 << mirror.link_count() {
-    is_excluded = List.filled_by(
-      mirror.edges.size,
-      edge => edge >= first_link and ((choice >> (edge - first_link)) & 1) == 1,
-    )
+    is_excluded = flags_of(mirror, choice)
     harm = harm_of(is_excluded, requests)
-    if harm < least and not loops(mirror, edge => not is_excluded[edge]) { least = harm }
+    if harm >= least or loops(mirror, edge => not is_excluded[edge]) { continue }
+    if reaches_all(mirror, edge => not is_excluded[edge]) { least = harm }
   }
 
   least
@@ -111,4 +111,74 @@ test "larger tangles get a choice that passes the check" (seed: u64) {
   for edge, excluded in is_excluded {
     expect not excluded or regions.any(region => region.links.has(edge))
   }
+}
+
+test "the last way in stays, however little it's used" {
+  spokes = each(2, 100)
+  paths = List.filled_by(spokes, n => "doc{n}")
+  lines = paths.map(path => "@disk/{path} -> /docs") + ["docs/iso -> @disk"]
+  counts: List<(Str, Int)> = paths.map(path => (path[..], 900))
+  mirror: List<Str> = lines.map(line => line[..])
+  expect exclusions(mirror, counts) == paths
+
+  // It's no longer the last, even if the other is in the region too.
+  expect exclusions(mirror + ["iso -> @disk"], counts) == ["docs/iso"]
+  expect exclusions(mirror + ["iso -> @disk", "@disk/home -> /"], counts) == ["docs/iso", "home"]
+}
+
+test "a link below an outside folder is no way in to it" {
+  lines = ["docs/x -> @disk/x", "docs/disk -> @disk", "@disk/doc -> /docs"]
+  expect exclusions(lines, [("doc", 900)]) == ["doc"]
+}
+
+fn random_requests(mirror: Mirror, seed: u64, limit: Int) -> List<Int> {
+  var rng = random.new(seed)
+  mirror.edges.map(edge => if edge.is_link() { rng.below(limit) } else { 0 })
+}
+
+test "with outside trees too, no other choice among twelve links does less harm" {
+  seed = u64(each(0..200))
+  mirror = disks(seed, 12)
+  requests = random_requests(mirror, seed, 6)
+  least = least_harm(mirror, requests)
+  is_excluded = choose(mirror, find_regions(mirror), requests) catch Stranded { .. } {
+    expect least.0 == Int.max_value()
+    return
+  }
+
+  expect harm_of(is_excluded, requests) == least
+}
+
+test "links that leave no choice don't count toward the twelve" {
+  seed = u64(each(0..120))
+  sketch = tangle(seed, 12)
+  var mirror = sketch.mirror(), requests = sketch.requests()
+  least = least_harm(mirror, requests)
+
+  // Each disk has one way in, and a link back that has to go.
+  for folder in 1..=6 {
+    disk = mirror.add_outside_top("/disk{folder}")
+    mirror.add_link(Edge { from: folder, name: "out", to: disk, kind: :link })
+    mirror.add_link(Edge { from: disk, name: "back", to: folder, kind: :link })
+    requests.extend([0, 1])
+  }
+
+  is_excluded = choose(mirror, find_regions(mirror), requests)
+  expect harm_of(is_excluded, requests) == (least.0 + 6, least.1 + 6)
+}
+
+test "however many links, no visitor loses one if hiding unused ones would do" {
+  seed = u64(each(0..300))
+  mirror = disks(seed, 40)
+  regions = find_regions(mirror)
+  some_choice = choose(mirror, regions, random_requests(mirror, seed, 99)) catch Stranded { .. } {
+    return
+  }
+
+  var requests = random_requests(mirror, seed + 1, 2)
+  for edge, is_excluded in some_choice {
+    if is_excluded { requests[edge] = 0 }
+  }
+
+  expect harm_of(choose(mirror, regions, requests), requests).0 == 0
 }

@@ -77,18 +77,16 @@ pub fn Sketch.with_outside_tops(self, tops: [Int]) -> Mirror {
 // A mirror with a subfolder, and three outside trees of the same shape, with links at random from
 // one tree to another. The first two are from the mirror.
 pub fn disks(seed: u64, link_count: Int) -> Mirror {
-  var rng = random.new(seed), links = List<SketchLink>()
+  var mirror = Sketch { parents: [0, 0, 2, 0, 4, 0, 6], links: [] }.with_outside_tops([2, 4, 6])
+  var rng = random.new(seed)
   for at in 0..link_count {
-    from = if at < 2 { 0 } else { rng.below(4) }
-    to = (from + 1 + rng.below(3)) % 4
-    links.push(SketchLink {
-      from: u8(2 * from + rng.below(2)),
-      to: u8(2 * to + rng.below(2)),
-      requests: 0,
-    })
+    tree = if at < 2 { 0 } else { rng.below(4) }
+    other = (tree + 1 + rng.below(3)) % 4
+    from = 2 * tree + rng.below(2)
+    mirror.add_link(Edge { from, name: "l{at}", to: 2 * other + rng.below(2), kind: :link })
   }
 
-  Sketch { parents: [0, 0, 2, 0, 4, 0, 6], links }.with_outside_tops([2, 4, 6])
+  mirror
 }
 
 // The slow, plain way to tell whether a visitor can get from one folder to another in one step or
