@@ -1,5 +1,6 @@
 // Reads a mirror from the disk. The walk follows no link, so it ends however the links loop. Linux
-// is asked where each link leads, so the answer is the one that a web server would get.
+// is asked where each link leads, so the answer is the one that a web server would get. To follow
+// a link out of the mirror, its target gets a walk of its own.
 import file_details
 import file_trees
 import io
@@ -13,14 +14,15 @@ pub data OutsideLink { path: List<Text>, target: Text }
 
 pub data Scan {
   mirror: Mirror = Mirror.new(),
-  outside_links: List<OutsideLink> = [],
+  outside_links: List<OutsideLink> = [],  // those that weren't followed
   // What couldn't be read. A loop may be hiding behind any of these.
   gaps: List<io.Error> = [],
 }
 
-// A link that leads out isn't followed, so it may hide a loop just as a gap may.
+// A link that leads out and isn't followed may hide a loop just as a gap may.
 pub fn Scan.is_complete(self) -> Bool { @gaps.is_empty() and @outside_links.is_empty() }
 
+// `path` is from the top of the mirror, or is the real path of a link that's stored outside it.
 data FolderLink { from: Size, name: Text, path: Text, target: Text }
 
 // One pass over the disk, with the path and the target of each folder link that it met.
@@ -33,10 +35,10 @@ const max_readings = 4
 // its links look broken. So the mirror is read until two readings in a row agree.
 //
 // Fails only if the mirror's own folder can't be opened.
-pub fn scan(root: Path) -> Scan {
-  var latest = read_once(root)
+pub fn scan(root: Path, follow: Bool = false) -> Scan {
+  var latest = read_once(root, follow)
   for _ in 1..max_readings {
-    earlier = replace(edit latest, read_once(root))
+    earlier = replace(edit latest, read_once(root, follow))
     if latest.agrees_with(earlier) { return latest.found }
   }
 
@@ -49,44 +51,142 @@ fn Reading.agrees_with(self, other: Reading) -> Bool {
   @links == other.links and @found.gaps == other.found.gaps
 }
 
-fn read_once(root: Path) -> Reading {
+fn read_once(root: Path, follow: Bool = false) -> Reading {
   root_folder = io.Folder.open_to_read(root)
   real_root = io.real_path(root)
   var found = Scan {}, links = List<FolderLink>()
   var folder_at_depth: List<Size> = [top]
   file_trees.walk_in(root_folder, entry => {
-    match entry.event {
-      :found(:folder) => {
+    match look_at(entry, root_folder, real_root, edit found.gaps) {
+      :folder => {
         folder_at_depth.truncate(entry.depth)
         parent = folder_at_depth[entry.depth - 1]
         folder_at_depth.push(found.mirror.add_folder(parent, system.decode_file_name(entry.name)))
       }
-      :found(:link) => {
+      :folder_link(target) => {
+        from = folder_at_depth[entry.depth - 1]
+        name = system.decode_file_name(entry.name)
         path = system.decode_file_name(entry.relative_path)
-        led_to = folder_behind("{real_root}/{path}") catch e {
-          found.gaps.push(root_folder.error(path, e.reason))
-          return :skip
-        }
-
-        if led_to is some(target) {
-          from = folder_at_depth[entry.depth - 1]
-          name = system.decode_file_name(entry.name)
-          links.push(FolderLink { from, name, path, target })
-        }
+        links.push(FolderLink { from, name, path, target })
       }
-      :failed(reason) => {
-        found.gaps.push(root_folder.error(system.decode_file_name(entry.relative_path), reason))
-      }
-      :found(_) | :leaving(..) => {}
+      :other => {}
     }
 
     :enter
   })
 
-  // A link may lead to a folder that the walk hadn't reached yet, so they're all added last.
   root_names = names_in(real_root)
-  for link in links { found.add_link(link, root_folder, root_names) }
+  outside = if follow { read_outside(links, root_names, edit found.gaps) } else { Outside {} }
+  outside_folders = add_outside_folders(edit found.mirror, outside.folders.keys())
+  for (path, target) in outside.links {
+    (folder, name) = parent_and_name(path)
+    links.push(FolderLink { from: outside_folders[folder], name, path, target })
+  }
+
+  // A link may lead to a folder that the walk hadn't reached yet, so they're all added last.
+  for link in links {
+    found.add_link(link, root_folder, root_names, outside_folders)
+  }
+
   Reading { found, links: links.map(link => (link.path, link.target)) }
+}
+
+// A link comes with the real path of its target.
+type Sight = folder | folder_link(Text) | other
+
+// `entry` is from a walk of `walked`, whose real path is `real_path`.
+fn look_at(
+  entry: file_trees.WalkEntry,
+  walked: io.Folder,
+  real_path: Str,
+  edit gaps: List<io.Error>,
+) -> Sight {
+  match entry.event {
+    :found(:folder) => return :folder
+    :found(:link) => {
+      path = system.decode_file_name(entry.relative_path)
+      led_to = folder_behind("{real_path}/{path}") catch e {
+        gaps.push(walked.error(path, e.reason))
+        return :other
+      }
+
+      if led_to is some(target) { return :folder_link(target) }
+    }
+    :failed(reason) => gaps.push(walked.error(system.decode_file_name(entry.relative_path), reason))
+    :found(_) | :leaving(..) => {}
+  }
+
+  :other
+}
+
+// The folders outside the mirror, and the links there with their targets, all by their real paths.
+// They can't be numbered as they're met, since a later link may lead to an earlier one's parent.
+data Outside { folders: Set<Text> = Set(), links: List<(Text, Text)> = [] }
+
+fn read_outside(links: [FolderLink], root_names: [Text], edit gaps: List<io.Error>) -> Outside {
+  var outside = Outside {}
+  for link in links {
+    if leads_out(link.target, root_names) { outside.read_tree(link.target, edit gaps) }
+  }
+
+  var followed = 0
+  while followed < outside.links.size {
+    (path, target) = outside.links[followed]
+    followed += 1
+    is_above_itself = path.starts_with("{target}/")
+    if leads_out(target, root_names) and not is_above_itself {
+      outside.read_tree(target, edit gaps)
+    }
+  }
+
+  outside
+}
+
+fn leads_out(target: Str, root_names: [Text]) -> Bool {
+  names = names_in(target)
+  names_below(root_names, names) is none and names_below(names, root_names) is none
+}
+
+// Reads a folder and all that's below it, apart from what has been read already.
+fn Outside.read_tree(edit self, real_path: Str, edit gaps: List<io.Error>) {
+  if not @folders.add(real_path) { return }
+
+  // With --follow, the operator asks for whatever the links lead to.
+  tree = io.Folder.open_to_read(system.any_path(real_path)) catch e { return gaps.push(e) }
+  file_trees.walk_in(tree, entry => {
+    sight = look_at(entry, tree, real_path, edit gaps)
+    if sight is :other { return :enter }
+
+    path = "{real_path}/{system.decode_file_name(entry.relative_path)}"
+    if sight is :folder_link(target) {
+      @links.push((path, target))
+    } else if not @folders.add(path) {
+      return :skip
+    }
+
+    :enter
+  }) catch e {
+    gaps.push(e)
+  }
+}
+
+// Adds the folders in byte order, which puts each after its parent, and returns their numbers.
+fn add_outside_folders(edit mirror: Mirror, real_paths: [Text]) -> Map<Text, Size> {
+  var numbers = Map<Text, Size>()
+  for (_, path) in real_paths.map(path => (system.raw_name_bytes(path), path[..])).sorted() {
+    (parent_path, name) = parent_and_name(path)
+    numbers[path] = match numbers.get(parent_path) {
+      some(parent) => mirror.add_folder(parent, name)
+      none => mirror.add_outside_top(path)
+    }
+  }
+
+  numbers
+}
+
+fn parent_and_name(real_path: Str) -> (Str, Str) {
+  (parent, some(name)) = real_path.cut_last('/') else panic("a real path is absolute")
+  (parent, name)
 }
 
 // Returns the real path of the folder that a link leads to. It's none if the link leads to a file
@@ -107,12 +207,24 @@ fn folder_behind(link_path: Str) -> Text? {
   if (try metadata).kind is :folder { io.real_path(path) } else { none }
 }
 
-fn Scan.add_link(edit self, link: FolderLink, root_folder: io.Folder, root_names: [Text]) {
+fn Scan.add_link(
+  edit self,
+  link: FolderLink,
+  root_folder: io.Folder,
+  root_names: [Text],
+  outside_folders: Map<Text, Size>,
+) {
   target_names = names_in(link.target)
   if names_below(root_names, target_names) is some(names) {
     to = @mirror.real_folder_at(names) else {
       // The walk didn't see that folder, as when it's new or its parent can't be listed.
-      @gaps.push(root_folder.error(link.path, :changed))
+      @gaps.push(
+        if @mirror.top_of(link.from) == top {
+          root_folder.error(link.path, :changed)
+        } else {
+          io.error(system.any_path(link.path), :changed)
+        }
+      )
       return
     }
 
@@ -120,9 +232,21 @@ fn Scan.add_link(edit self, link: FolderLink, root_folder: io.Folder, root_names
   } else if names_below(target_names, root_names) is some(way_down) {
     kind = EdgeKind.link_above(way_down)
     @mirror.add_link(Edge { from: link.from, name: link.name, to: top, kind })
+  } else if @above_own_tree(link, target_names) is some(edge) {
+    @mirror.add_link(edge)
+  } else if outside_folders.get(link.target) is some(to) {
+    @mirror.add_link(Edge { from: link.from, name: link.name, to, kind: :link })
   } else {
     @outside_links.push(OutsideLink { path: names_in(link.path), target: link.target })
   }
+}
+
+// If a link leads above the outside tree that it's stored in, returns the edge back to its top.
+fn Scan.above_own_tree(self, link: FolderLink, target_names: [Text]) -> Edge? {
+  to = @mirror.top_of(link.from)
+  way_down = try names_below(target_names, names_in(try @mirror.outside_tops.get(to)))
+  if way_down.is_empty() { return none }
+  Edge { from: link.from, name: link.name, to, kind: :link_above(way_down) }
 }
 
 fn names_in(path: Str) -> List<Text> {

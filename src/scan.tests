@@ -149,3 +149,91 @@ test "a folder that can be listed but not entered is a gap" {
   file_details.chmod("m/closed", 0o400)
   expect scan("m").gaps.map(gap => gap.reason) == [:denied]
 }
+
+// Lists the links of a scan that has followed them. An outside folder has its real path.
+fn Scan.followed_links(self) -> List<Text> {
+  @mirror.edges.filter(edge => edge.is_link()).map(edge => {
+    "{@place(edge.from)}/{edge.names().join("/")} -> {@place(edge.to)}"
+  })
+}
+
+fn Scan.place(self, folder: Size) -> Text {
+  tree = @mirror.outside_tops.get(@mirror.top_of(folder)) else "m"
+  (["{tree}"] + @mirror.path_to(folder)).join("/")
+}
+
+test "a folder that's followed to counts once, whichever target is met first" {
+  (first, second) = each(("disk", "disk/a/b"), ("disk/a/b", "disk"))
+  make(["m", "disk/a/b/c", "disk/a/b/c/on -> /here/far", "far", "disk2"])
+  make(["m/1 -> ../{first}", "m/2 -> ../{second}", "m/3 -> ../{first}"])
+  found = scan("m", follow: true)
+  expect found.is_complete() and found.mirror.folder_count() == 6
+  expect found.mirror.outside_tops.values() == ["/here/disk", "/here/far"]
+  expect found.followed_links() == [
+    "m/1 -> /here/{first}",
+    "m/2 -> /here/{second}",
+    "m/3 -> /here/{first}",
+    "/here/disk/a/b/c/on -> /here/far",
+  ]
+}
+
+test "a link above itself or above the mirror adds nothing, and leads back down" {
+  make(["m", "data/set/a/b", "data/private", "m/b -> ../data/set/a/b", "m/z -> ../data/set/a"])
+  make(["data/set/a/b/1 -> ..", "data/set/a/b/2 -> ../../..", "data/set/a/b/3 -> /"])
+  found = scan("m", follow: true)
+  expect found.is_complete() and found.mirror.folder_count() == 3
+  expect found.followed_links()[2..] == [
+    "/here/data/set/a/b/1 -> /here/data/set/a",
+    "/here/data/set/a/b/2/set/a -> /here/data/set/a",
+    "/here/data/set/a/b/3/here/m -> m",
+  ]
+}
+
+test "an unreadable place outside is one gap, with its real path" {
+  make(["m", "disk/closed/inner", "disk/open", "disk/open/self -> ."])
+  make(
+    each(["m/a -> ../disk", "m/b -> ../disk/closed"], ["m/a -> ../disk/closed", "m/b -> ../disk"])
+  )
+  file_details.chmod("disk/closed", each(0o000, 0o100))
+  found = scan("m", follow: true)
+  expect found.gaps.map(gap => "{gap}") == [`"/here/disk/closed": access is denied`]
+  expect found.mirror.folder_count() == 4 and found.mirror.link_count() == 3
+}
+
+test "a target is surveyed even if a folder above it can't be listed" {
+  make(["m", "disk/a/b", "disk/a/b/up -> ../..", "m/a -> ../disk", "m/b -> ../disk/a/b"])
+  file_details.chmod("disk", 0o100)
+  found = scan("m", follow: true)
+  expect found.gaps.map(gap => gap.path) == ["/here/disk"]
+  expect found.followed_links().has("/here/disk/a/b/up/a/b -> /here/disk/a/b")
+}
+
+test "a link from outside to a folder that the walk didn't see is a gap, with its real path" {
+  make(["m/closed/inner", "disk", "m/out -> ../disk", "disk/in -> ../m/closed/inner"])
+  file_details.chmod("m/closed", 0o100)
+  expect scan("m", follow: true).gaps.map(gap => gap.path) == ["m/closed", "/here/disk/in"]
+}
+
+const two_disks = ["m", "d1/a", "d2", "m/out -> ../d1", "d1/a/on -> ../../d2", "d2/back -> ../m"]
+
+test "whichever call the disk fails, a reading that follows links is whole or says that it isn't" {
+  make(two_disks)
+  calls_before = each(0..=40)
+  Fs.failing_calls = [calls_before]
+  found = read_once("m", follow: true).found catch _ { return }
+  is_whole = found.mirror.folder_count() == 4 and found.mirror.link_count() == 3
+  expect is_whole or not found.gaps.is_empty()
+  expect found.outside_links.is_empty()
+  if calls_before == 40 {
+    expect found.is_complete() and not Fs.failing_calls.is_empty()
+  }
+}
+
+test "a new link outside makes readings disagree, and a new folder there doesn't" {
+  make(two_disks)
+  earlier = read_once("m", follow: true)
+  make(["d2/new"])
+  expect read_once("m", follow: true).agrees_with(earlier)
+  make(["d2/new/self -> ."])
+  expect not read_once("m", follow: true).agrees_with(earlier)
+}
