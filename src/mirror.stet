@@ -129,9 +129,12 @@ pub fn Mirror.top_of(self, folder: Size) -> Size {
 }
 
 // The names that lead to a folder from the top of its tree, without any link.
-pub fn Mirror.path_to(self, folder: Int) -> List<Text> {
+pub fn Mirror.path_to(self, folder: Int) -> List<Text> { @path_by(@parent_edges, folder) }
+
+// The names that lead to a folder, given the last edge of the way to each one.
+pub fn Mirror.path_by(self, last_edges: [Size?], folder: Int) -> List<Text> {
   var names = List<Text>(), at = folder
-  while @parent_edges[at] is some(edge) {
+  while last_edges[at] is some(edge) {
     names.push(@edges[edge].name)
     at = @edges[edge].from
   }

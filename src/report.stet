@@ -118,7 +118,7 @@ fn region_heading(survey: Survey, number: Int, region: Region) -> Text {
   mirror = survey.scan.mirror
   folders = region.folder_count.with_noun("folder", "folders")
   links = region.links.size.with_noun("link", "links")
-  start = survey.address_of(mirror.path_to(mirror.edges[region.example[0]].from))
+  start = survey.folder_address(mirror.edges[region.example[0]].from)
   lap = address.spell(region.example.flat_map(edge => mirror.edges[edge].names()))
   var out = "\nRegion {number}: {folders} and {links}\n"
   out.add("  Endless path: {start}{lap}{lap}...\n")
@@ -127,13 +127,13 @@ fn region_heading(survey: Survey, number: Int, region: Region) -> Text {
 }
 
 fn exclusion_line(survey: Survey, link: Int) -> Text {
-  mirror = survey.scan.mirror
-  target = match mirror.edges[link].kind {
+  edge = survey.scan.mirror.edges[link]
+  target = match edge.kind {
     :link_above(_) => "a folder above the mirror"
-    :link | :subfolder => survey.address_of(mirror.path_to(mirror.edges[link].to))
+    :link | :subfolder => survey.folder_address(edge.to)
   }
 
-  "  Exclude {survey.address_of(mirror.path_of(link))} -> {target}\n"
+  "  Exclude {survey.folder_address(edge.from)}{address.spell([edge.name])} -> {target}\n"
 }
 
 fn usage_lines(usage: Usage, max_addresses: Size) -> Text {

@@ -4,6 +4,7 @@ import ./choose { choose }
 import ./promises { has_loop, keeps_promises, none_excluded }
 import ./regions { Region, covers_every_loop, exclusions_are_in_regions, find_regions }
 import ./scan { Scan }
+import ./shown_ways { shown_ways }
 import ./traffic { Traffic }
 
 pub type Survey {
@@ -11,6 +12,7 @@ pub type Survey {
   pub readonly traffic: Traffic,
   pub readonly regions: List<Region>,
   pub readonly is_excluded: List<Bool>,  // for each edge
+  last_edges: List<Size?>,               // of the way by which each folder is shown
 }
   // So no output can be made from exclusions that break a promise.
   claim keeps_promises(@scan.mirror, @is_excluded)
@@ -30,12 +32,18 @@ pub fn Survey.new(take scan: Scan, take traffic: Traffic) -> Survey {
 
   // An exclusion is on a loop, and so it's in a region.
   proof exclusions_are_in_regions(scan.mirror, regions, is_excluded)
-  Survey { scan, traffic, regions, is_excluded }
+  last_edges = shown_ways(scan.mirror, is_excluded)
+  Survey { scan, traffic, regions, is_excluded, last_edges }
 }
 
 // The address of the folder at these names below the top of the mirror.
 pub fn Survey.address_of(self, names: [Text]) -> Text {
   "/{address.spell(@traffic.base)}{address.spell(names)}"
+}
+
+// An address of a folder that crosses no excluded link.
+pub fn Survey.folder_address(self, folder: Int) -> Text {
+  @address_of(@scan.mirror.path_by(@last_edges, folder))
 }
 
 // Whether links were excluded though none had a request, which is what a wrong base looks like.
