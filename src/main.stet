@@ -1,4 +1,4 @@
-// linktraps MIRROR [--counts FILE] [--base ADDRESS] [--top N] [--robots]
+// linktraps MIRROR [--counts FILE] [--base ADDRESS] [--top N] [--robots] [--follow]
 import cli
 import io
 import system
@@ -13,13 +13,15 @@ import ./traffic { BadLine, Traffic }
 
 // Finds the folder links that let a crawler go around a mirror forever, and picks a few to hide.
 // Exits with 0 if there's no loop, 1 if there is, and 2 on an error. With or without loops, it
-// exits with 3 if some of the mirror was unreadable, or a link leads out of the mirror.
+// exits with 3 if some of the mirror was unreadable, or a link leads out of the mirror and
+// there's no --follow.
 data Options {
   mirror: cli.File,         // the folder that's served
   counts: cli.FileOrDash?,  // lines of a count and an address, as `uniq -c` prints them
   base: Text = "/",         // the address at which MIRROR is served
   top: Size = 5,            // how many addresses to show for each exclusion
   robots: Bool,             // print rules for robots.txt in place of the report
+  follow: Bool,             // also survey the folders outside MIRROR that its links lead to
 }
 
 Options is cli.Cli { mirror as "MIRROR", base as "--base ADDRESS" }
@@ -50,8 +52,11 @@ fn read_counts(take reader: io.Reader, mirror: Mirror, edit traffic: Traffic) {
   })
 }
 
-fn name_unsurveyed(survey: Survey) {
-  for gap in survey.scan.gaps { io.print_error("linktraps: not surveyed: {gap}") }
+fn name_gaps(gaps: [io.Error]) {
+  for gap in gaps { io.print_error("linktraps: not surveyed: {gap}") }
+}
+
+fn name_outside_links(survey: Survey) {
   for link in survey.scan.outside_links {
     place = survey.address_of(link.path)
     io.print_error("linktraps: not surveyed: {place} leads out of the mirror")
@@ -83,11 +88,11 @@ fn run(options: Options, take base: List<Text>) -> Outcome {
   }
 
   claim before robots_txt(shown) {
-    any scan(_) returned found { identical(shown.scan, found) }
+    any scan(_, _) returned found { identical(shown.scan, found) }
   }
 
   claim before report(shown, _) {
-    any scan(_) returned found { identical(shown.scan, found) }
+    any scan(_, _) returned found { identical(shown.scan, found) }
   }
 
   // The warning is given exactly when it's deserved and there's no error, and it comes last.
@@ -102,12 +107,14 @@ fn run(options: Options, take base: List<Text>) -> Outcome {
     none
   }
 
-  found = scan(options.mirror.path())
+  found = scan(options.mirror.path(), options.follow)
   var traffic = Traffic.new(base)
   if take counts is some(reader) { read_counts(reader, found.mirror, edit traffic) }
 
+  // The gaps are named even if a folder is stranded, since its way in may be behind one.
+  name_gaps(found.gaps)
   survey = Survey.new(found, traffic)
-  name_unsurveyed(survey)
+  name_outside_links(survey)
   style = Style { has_counts: options.counts is not none, max_addresses: options.top }
   output = if options.robots { robots_txt(survey) } else { report(survey, style) }
   io.with_stdout(add => add(output))
@@ -119,9 +126,9 @@ fn run(options: Options, take base: List<Text>) -> Outcome {
 
 fn main() -> u8 {
   // A script can trust exit codes 0 and 1 to mean that the whole mirror was read and that no link
-  // leads out of it, and to say whether it has a loop.
+  // out of it was left unfollowed, and to say whether it has a loop.
   claim if result <= 1 {
-    every scan(_) returned found {
+    every scan(_, _) returned found {
       found.gaps.is_empty()
         and found.outside_links.is_empty()
         and (result == 1) == has_loop(found.mirror.edges, none_excluded(found.mirror.edges))
@@ -129,11 +136,11 @@ fn main() -> u8 {
   }
 
   // Nor are they given without a survey, except by `cli.report` for --help.
-  claim if result <= 1 { scan(_) returned _ or cli.report called }
+  claim if result <= 1 { scan(_, _) returned _ or cli.report called }
 
   // Unless it ends in an error, a survey gives 3 exactly when it's incomplete.
   claim (result == 3)
-    == (run returned _ and any scan(_) returned found {
+    == (run returned _ and any scan(_, _) returned found {
       not found.gaps.is_empty() or not found.outside_links.is_empty()
     })
 

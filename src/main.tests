@@ -42,6 +42,7 @@ test "a mirror with no loop, and a mirror that isn't there" with scenarios {
     expect run_command("m/docs/index.html").exit_code == 2
     help = run_command("--help").stdout
     expect help.contains("usage") and help.contains("or a link leads out of the mirror")
+    expect help.contains("--follow        also survey")
   })
 }
 
@@ -438,5 +439,218 @@ test "the warning comes last, and a request that leads out doesn't silence it" w
     main_host().edit_disk(disk => { disk.denied = ["m/docs"] })
     ended = run_command("m --counts -", input: "5 /iso/x.iso\n")
     expect ended.exit_code == 3 and ended.stderr == not_surveyed + warning_line
+  })
+}
+
+test "--follow changes nothing when no link leads out" with scenarios {
+  stdout = "Surveyed 3 folders and 0 folder links.\nThey make no loop.\n"
+  input = "9000 /pub/docs/faq.html\n40 /robots.txt\n"
+  totals = "Requests affected: 0 of 9,040.\nRequests that aren't for an address under /pub/: 40.\n"
+  with_disk(["m/docs/faq.html", "m/iso/readme", "disk2/pool/x.iso"], [], () => {
+    expect run_command("m --follow") == CommandResult { stdout }
+    expect run_command("--follow m --counts - --base /pub/", input: input)
+      == CommandResult { stdout: stdout + totals }
+    expect run_command("m --follow --robots")
+      == CommandResult { stdout: "User-agent: *\nDisallow:\n" }
+    expect run_command("gone --follow")
+      == CommandResult { exit_code: 2, stderr: "linktraps: \"gone\": no such file or folder\n" }
+  })
+}
+
+// Returns the lines of a report with --follow that name an exclusion or say where it's stored.
+fn followed_exclusions(options: Str = "", input: Str = "") -> List<Text> {
+  ended = run_command("m --follow{options}", input: input)
+  expect ended.exit_code == 1 and ended.stderr == ""
+  ended.stdout.lines()
+    .filter(line => line.starts_with("  Exclude ") or line.starts_with("    Stored at "))
+    .map(line => "{line.trim()}")
+}
+
+fn expect_followed_rules(paths: [Str], options: Str = "", input: Str = "") {
+  ended = run_command("m --follow --robots{options}", input: input)
+  expect ended.exit_code == 1 and ended.stderr == ""
+  lines = ended.stdout.lines().map(line => "{line}")
+  expect lines[0] == "User-agent: *"
+  expect lines[1..].sorted() == paths.map(path => "Disallow: {path}").sorted()
+}
+
+test "--follow surveys each target once, and nothing beside it" with scenarios {
+  stdout = """
+    Surveyed 4 folders and 3 folder links.
+    They make no loop.
+
+    Followed out of the mirror:
+      /debian/ -> /here/d1/debian
+      /ubuntu/ -> /here/d2/ubuntu
+
+    """
+  files = ["m/f", "d1/debian/f", "d2/ubuntu/pool/f", "d2/private/f"]
+  links = [
+    ("debian", "../d1/debian"),
+    ("pool", "../d2/ubuntu/pool"),
+    ("ubuntu", "../d2/ubuntu"),
+    ("../d2/private/self", "."),
+  ]
+  if each(true, false) {
+    with_disk(files, links, () => { expect run_command("m --follow") == CommandResult { stdout } })
+  } else {
+    with_disk(files, links[..] + [("../d2/ubuntu/pool/up", "..")], () => {
+      expect followed_exclusions()
+        == ["Exclude /pool/up/ -> /ubuntu/", "Stored at /here/d2/ubuntu/pool/up"]
+      expect_followed_rules(["/pub/pool/up/", "/pub/ubuntu/pool/up/"], " --base /pub/")
+    })
+  }
+}
+
+const iso_loop = [
+  ("docs/iso", "../../disk2"),
+  ("../disk2/doc", "../m/docs"),
+  ("../disk2/help", "../m/docs"),
+]
+
+fn with_iso_loop(more_links: [(Str, Str)], scene: fn()) {
+  with_disk(["m/docs/f", "disk2/f"], iso_loop[..] + more_links, () => {
+    report = run_command("m --follow").stdout
+    expect report.contains("Found 1 region") and report.contains("Region 1: 2 folders and 3 links")
+    scene()
+  })
+}
+
+test "the only way in to another disk isn't excluded" with scenarios {
+  with_iso_loop([], () => {
+    expect followed_exclusions() == [
+      "Exclude /docs/iso/doc/ -> /docs/",
+      "Stored at /here/disk2/doc",
+      "Exclude /docs/iso/help/ -> /docs/",
+      "Stored at /here/disk2/help",
+    ]
+  })
+}
+
+test "one of two ways in may be excluded, unless it's the popular link" with scenarios {
+  input = "9000 /docs/iso/x.iso\n12 /iso/help/faq.html\n"
+  with_iso_loop([("iso", "../disk2")], () => {
+    expect followed_exclusions() == ["Exclude /docs/iso/ -> /iso/"]
+    expect_followed_rules(["/docs/iso/", "/iso/doc/iso/", "/iso/help/iso/"])
+
+    expect followed_exclusions(" --counts -", input) == [
+      "Exclude /iso/doc/ -> /docs/",
+      "Stored at /here/disk2/doc",
+      "Exclude /iso/help/ -> /docs/",
+      "Stored at /here/disk2/help",
+    ]
+    report = run_command("m --follow --counts -", input: input).stdout
+    expect report.contains("Requests affected: 12 of 9,012.\n")
+    rules = ["/iso/doc/", "/iso/help/", "/docs/iso/doc/", "/docs/iso/help/"]
+    expect_followed_rules(rules, " --counts -", input)
+  })
+}
+
+test "a request through a followed link silences the warning" with scenarios {
+  with_iso_loop([], () => {
+    expect run_command("m --follow --counts -", input: "5 /docs/iso/x.iso\n").stderr == ""
+    expect run_command("m --follow --counts -", input: "5 /pub/docs/iso/x.iso\n").stderr
+      == warning_line
+  })
+}
+
+fn with_parent_link(target: Str, scene: fn()) {
+  links = [("debian", "../data/debian"), ("../data/debian/parent", target)]
+  with_disk(["m/f", "data/debian/README", "data/private/f"], links, scene)
+}
+
+test "a link to an unsurveyed folder above it leads back down" with scenarios {
+  stdout = """
+    Surveyed 2 folders and 2 folder links.
+    Found 1 region where a crawler can go around forever.
+    Exclude 1 link to end every loop that was found.
+    Requests affected: 7 of 7.
+
+    Region 1: 1 folder and 1 link
+      Endless path: /debian/parent/debian/parent/debian/...
+      It repeats:   parent/debian/
+      Exclude /debian/parent/ -> a folder above it
+        Stored at /here/data/debian/parent
+        It affects 7 requests for 1 address.
+          7  /debian/parent/debian/README
+
+    Followed out of the mirror:
+      /debian/ -> /here/data/debian
+
+    """
+  with_parent_link("..", () => {
+    expect run_command("m --follow --counts -", input: "7 /debian/parent/debian/README\n")
+      == CommandResult { exit_code: 1, stdout }
+  })
+}
+
+test "a link from another disk to a folder above the mirror leads back to its top" with scenarios {
+  with_parent_link("../..", () => {
+    expect run_command("m --follow").stdout.contains("Region 1: 2 folders and 2 links\n")
+    expect followed_exclusions() == [
+      "Exclude /debian/parent/ -> a folder above the mirror",
+      "Stored at /here/data/debian/parent",
+    ]
+  })
+}
+
+const stranding = [("a", "../d1/x"), ("../d1/x/b", "../../d2"), ("../d2/c", "../d1")]
+
+test "a survey that would strand a folder is refused, after any gap is named" with scenarios {
+  stderr = "linktraps: can't end every loop and still reach /here/d1\n"
+  arguments = "m --follow{each("", " --robots", " --counts -")}"
+  with_disk(["m/docs/f", "d1/x/f", "d2/f"], stranding, () => {
+    expect run_command(arguments, input: "5 /pub/a/\n") == CommandResult { exit_code: 2, stderr }
+    main_host().edit_disk(disk => { disk.denied = ["m/docs"] })
+    gap = "linktraps: not surveyed: \"m/docs\": access is denied\n"
+    expect run_command(arguments) == CommandResult { exit_code: 2, stderr: gap + stderr }
+  })
+}
+
+test "one more way in ends the refusal" with scenarios {
+  with_disk(["m/f", "d1/x/f", "d2/f"], stranding[..] + [("d", "../d2")], () => {
+    report = run_command("m --follow").stdout
+    expect report.starts_with("Surveyed 4 folders and 4 folder links.\n")
+    expect report.ends_with("mirror:\n  /d/c/ -> /here/d1\n  /d/ -> /here/d2\n")
+    expect followed_exclusions() == ["Exclude /a/b/ -> /d/", "Stored at /here/d1/x/b"]
+    expect_followed_rules(["/a/b/", "/d/c/x/b/"])
+  })
+}
+
+test "an unreadable place on another disk leaves the survey incomplete" with scenarios {
+  stdout = """
+    Surveyed 2 folders and 1 folder link.
+    INCOMPLETE: 1 place couldn't be read, so there may be loops that aren't shown.
+
+    Followed out of the mirror:
+      /iso/ -> /here/disk2
+
+    """
+  stderr = "linktraps: not surveyed: \"/here/disk2/old\": access is denied\n"
+  with_disk(["m/f", "disk2/old/f"], [("iso", "../disk2")], () => {
+    main_host().edit_disk(disk => { disk.denied = ["disk2/old"] })
+    expect run_command("m --follow") == CommandResult { exit_code: 3, stdout, stderr }
+  })
+}
+
+test "whatever moves on another disk, the answer is true of the time before or after"
+    with scenarios {
+  from = each("d1", "d1/a", "d1/a/on", "d2", "d2/self", "m/out")
+  to = each("d1/0", "d1/z", "d2/z", "m/z", "gone")
+  if "{to}/".starts_with("{from}/") { return }
+
+  operation = each(1..=max_file_operations)
+  links = [("out", "../d1"), ("../d1/a/on", "/here/d2"), ("../d2/self", ".")]
+  with_disk(["m/f", "d1/a/f", "d2/f"], links, () => {
+    before = run_command("m --follow")
+    (during, renamed) = sim.pause_at_file_operation(
+      operation,
+      1m,
+      () => run_command("m --follow"),
+      _ => rename(from, to),
+    )
+
+    expect during == before or during == run_command("m --follow")
+    if operation == max_file_operations { expect renamed is none }
   })
 }

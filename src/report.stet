@@ -1,6 +1,7 @@
 // The survey's findings, written for the mirror's maintainer.
 import printf
 import ./address
+import ./mirror { Mirror, top }
 import ./regions { Region }
 import ./survey { Survey }
 import ./traffic { Usage }
@@ -52,6 +53,7 @@ fn report_parts(survey: Survey, style: Style) -> List<Text> {
   }
 
   parts.push(outside_section(survey))
+  parts.push(followed_section(survey))
   parts
 }
 
@@ -129,11 +131,20 @@ fn region_heading(survey: Survey, number: Int, region: Region) -> Text {
 fn exclusion_line(survey: Survey, link: Int) -> Text {
   edge = survey.scan.mirror.edges[link]
   target = match edge.kind {
-    :link_above(_) => "a folder above the mirror"
+    :link_above(_) if edge.to == top => "a folder above the mirror"
+    :link_above(_) => "a folder above it"
     :link | :subfolder => survey.folder_address(edge.to)
   }
 
-  "  Exclude {survey.folder_address(edge.from)}{address.spell([edge.name])} -> {target}\n"
+  place = "{survey.folder_address(edge.from)}{address.spell([edge.name])}"
+  "  Exclude {place} -> {target}\n{stored_line(survey.scan.mirror, link)}"
+}
+
+// An address doesn't say where to find a link that's stored outside the mirror.
+fn stored_line(mirror: Mirror, link: Int) -> Text {
+  tree = mirror.outside_tops.get(mirror.top_of(mirror.edges[link].from)) else return ""
+  path = "{tree}/{mirror.path_of(link).join("/")}"
+  "    Stored at {printf.replace_control_chars(path)}\n"
 }
 
 fn usage_lines(usage: Usage, max_addresses: Size) -> Text {
@@ -156,6 +167,18 @@ fn outside_section(survey: Survey) -> Text {
   var out = "\nNot surveyed, because they lead out of the mirror:\n"
   for link in survey.scan.outside_links {
     out.add("  {survey.address_of(link.path)} -> {printf.replace_control_chars(link.target)}\n")
+  }
+
+  out
+}
+
+// The scan adds the trees in byte order of their real paths.
+fn followed_section(survey: Survey) -> Text {
+  if survey.scan.mirror.outside_tops.is_empty() { return "" }
+
+  var out = "\nFollowed out of the mirror:\n"
+  for folder, real_path in survey.scan.mirror.outside_tops {
+    out.add("  {survey.folder_address(folder)} -> {printf.replace_control_chars(real_path)}\n")
   }
 
   out
