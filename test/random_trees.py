@@ -193,6 +193,9 @@ def survey(mirror, counts, *options, warns):
     addresses = map(mirror.address_of, mirror.outside)
     stderr = "".join(f"linktraps: not surveyed: {each} leads out of the mirror\n" for each in addresses)
     assert (run.returncode, run.stderr) == (code, stderr + (WARNING if warns else "")), run
+    if not mirror.outside:
+        again = subprocess.run(command + ["--follow"], input=counts, capture_output=True, text=True, timeout=60)
+        assert (again.returncode, again.stdout, again.stderr) == (code, run.stdout, run.stderr), again
     return run.stdout
 
 
