@@ -3,6 +3,8 @@
 import ./maze { Maze }
 import ./mirror { Edge, Mirror, top }
 
+part proofs/promises
+
 // Whether a crawler can cross these edges, one after another.
 pub spec fn is_walk(edges: [Edge], is_excluded: [Bool], walk: [Int]) -> Bool {
   is_excluded.size == edges.size
@@ -96,10 +98,22 @@ fn reaches_every_folder(mirror: Mirror, is_excluded: [Bool], heights: [Int]) -> 
   var has_way_in = List.filled(mirror.folder_count(), false)
   has_way_in[top] = true
   for at, edge in mirror.edges {
+    invariant has_way_in.size == heights.size and every folder in 0..heights.size {
+      if has_way_in[folder] {
+        has_way_down_to(mirror.edges, is_excluded, heights, folder, at)
+      }
+    }
+
     if not is_excluded[at] and heights[edge.from] > heights[edge.to] { has_way_in[edge.to] = true }
   }
 
-  not has_way_in.has(false)
+  if has_way_in.has(false) { return false }
+
+  prove every folder in 0..heights.size { is_reachable(mirror.edges, is_excluded, folder) } by {
+    comes_from_the_top(mirror.edges, is_excluded, heights, Int.max_value(), folder)
+  }
+
+  true
 }
 
 // If the folders can be given heights so that every open edge goes down, no walk comes back.
