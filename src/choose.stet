@@ -15,6 +15,7 @@ const max_exact_links = 12
 pub fn choose(mirror: Mirror, regions: [Region], requests: [Int]) -> List<Bool> {
   require requests.size == mirror.edges.size
   claim if succeeds { promises.keeps_promises(mirror, result) }
+  claim fails == not promises.has_a_choice(mirror)
 
   refuse_if_stranded(mirror)
   is_excluded = propose(mirror, regions, requests)

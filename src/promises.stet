@@ -46,6 +46,26 @@ pub spec fn is_reachable(edges: [Edge], is_excluded: [Bool], folder: Int) -> Boo
   any walk: Walk { leads_to(edges, is_excluded, walk.edges, folder) }
 }
 
+// Whether only links are excluded, and every folder can still be reached.
+pub spec fn keeps_every_folder(mirror: Mirror, is_excluded: [Bool]) -> Bool {
+  is_excluded.size == mirror.edges.size
+    and (every at, edge in mirror.edges { not (is_excluded[at] and edge.kind is :subfolder) })
+    and every folder in 0..mirror.parent_edges.size {
+      is_reachable(mirror.edges, is_excluded, folder)
+    }
+}
+
+// Any flags at all, for the claims about every choice.
+pub spec data Choice { is_excluded: [Bool] }
+
+// Whether some choice both ends every loop and leaves a way in to every folder.
+pub spec fn has_a_choice(mirror: Mirror) -> Bool {
+  any choice: Choice {
+    keeps_every_folder(mirror, choice.is_excluded)
+      and not has_loop(mirror.edges, choice.is_excluded)
+  }
+}
+
 pub spec fn keeps_promises(mirror: Mirror, is_excluded: [Bool]) -> Bool {
   is_excluded.size == mirror.edges.size
     and not has_loop(mirror.edges, is_excluded)

@@ -6,7 +6,12 @@
 import printf
 import system
 import ./maze { Maze }
-import ./mirror { Mirror, top }
+import ./mirror { Edge, Mirror, top }
+import ./promises {
+  Choice, Walk, has_a_choice, has_loop, is_loop, is_reachable, is_walk, keeps_every_folder,
+}
+
+part proofs/stranded
 
 pub data Stranded { real_path: Text }
 
@@ -18,12 +23,34 @@ Stranded is Shown {
 }
 
 pub fn refuse_if_stranded(mirror: Mirror) {
+  claim if fails { not has_a_choice(mirror) }
+
   if mirror.outside_tops.is_empty() { return }
 
   is_entered = mirror.graph_of(edge => mirror.is_entrance(edge)).reached([top])
-  if is_entered.has(false) {
-    fail Stranded { real_path: mirror.outside_tops[top_to_name(mirror)] }
+  if not is_entered.has(false) { return }
+  if not passes_check(mirror, is_entered) {
+    panic("the search for entered folders failed its check")
   }
+
+  prove every choice: Choice {
+    if keeps_every_folder(mirror, choice.is_excluded) { has_loop(mirror.edges, choice.is_excluded) }
+  } by {
+    keeping_leftovers_loops(mirror, choice.is_excluded, is_entered)
+  }
+
+  fail Stranded { real_path: mirror.outside_tops[top_to_name(mirror)] }
+}
+
+fn passes_check(mirror: Mirror, is_entered: [Bool]) -> Bool {
+  require is_entered.size == mirror.folder_count()
+  claim if result { is_closed(mirror, is_entered) }
+
+  for at, edge in mirror.edges {
+    if mirror.is_entrance(at) and is_entered[edge.from] and not is_entered[edge.to] { return false }
+  }
+
+  is_entered[top]
 }
 
 // A folder may be lost to one choice and not to another, so this looks for one that's lost even to

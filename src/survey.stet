@@ -1,7 +1,7 @@
 // All that a survey finds out about a mirror.
 import ./address
 import ./choose { choose }
-import ./promises { has_loop, keeps_promises, none_excluded }
+import ./promises { has_a_choice, has_loop, keeps_promises, none_excluded }
 import ./regions { Region, covers_every_loop, exclusions_are_in_regions, find_regions }
 import ./scan { Scan }
 import ./shown_ways { shown_ways }
@@ -27,6 +27,8 @@ pub type Survey {
   }
 
 pub fn Survey.new(take scan: Scan, take traffic: Traffic) -> Survey {
+  claim fails == not has_a_choice(scan.mirror)
+
   regions = find_regions(scan.mirror)
   is_excluded = choose(scan.mirror, regions, traffic.counts(scan.mirror))
 
