@@ -4,7 +4,7 @@ import io
 import system
 import ./address
 import ./mirror { Mirror }
-import ./promises { has_loop, none_excluded }
+import ./promises { has_a_choice, has_loop, none_excluded }
 import ./report { Style, report }
 import ./robots { robots_txt }
 import ./scan { scan }
@@ -95,6 +95,11 @@ fn run(options: Options, take base: List<Text>) -> Outcome {
     any scan(_, _) returned found { identical(shown.scan, found) }
   }
 
+  // If no choice would do, there's no output at all.
+  claim every scan(_, _) returned found {
+    has_a_choice(found.mirror) or (fails and io.printed() == "".bytes)
+  }
+
   // The warning is given exactly when it's deserved and there's no error, and it comes last.
   claim (warn_about_base called)
     == (succeeds and any Survey.new(_, _) returned survey { deserves_warning(survey) })
@@ -137,6 +142,9 @@ fn main() -> u8 {
 
   // Nor are they given without a survey, except by `cli.report` for --help.
   claim if result <= 1 { scan(_, _) returned _ or cli.report called }
+
+  // If no choice would do, it ends with 2.
+  claim every scan(_, _) returned found { has_a_choice(found.mirror) or result == 2 }
 
   // Unless it ends in an error, a survey gives 3 exactly when it's incomplete.
   claim (result == 3)

@@ -66,12 +66,20 @@ pub spec fn has_a_choice(mirror: Mirror) -> Bool {
   }
 }
 
+// No open link leads to a folder above, which wasn't read.
+pub spec fn stays_in_the_survey(edges: [Edge], is_excluded: [Bool]) -> Bool {
+  every at, edge in edges {
+    if edge.kind is :link_above(_) { is_excluded.get(at) == true }
+  }
+}
+
 pub spec fn keeps_promises(mirror: Mirror, is_excluded: [Bool]) -> Bool {
   is_excluded.size == mirror.edges.size
     and not has_loop(mirror.edges, is_excluded)
     and (every folder in 0..mirror.parent_edges.size {
       is_reachable(mirror.edges, is_excluded, folder)
     })
+    and stays_in_the_survey(mirror.edges, is_excluded)
     and every at in 0..is_excluded.size {
       if is_excluded[at] {
         mirror.edges[at].kind is not :subfolder
@@ -87,6 +95,7 @@ pub fn check(mirror: Mirror, is_excluded: [Bool]) -> Bool {
 
   heights = find_heights(mirror, is_excluded) else return false
   excludes_only_links(mirror, is_excluded)
+    and excludes_links_above(mirror, is_excluded)
     and leaves_no_loop(mirror, is_excluded, heights)
     and reaches_every_folder(mirror, is_excluded, heights)
     and needs_each_exclusion(mirror, is_excluded)
@@ -102,6 +111,17 @@ fn excludes_only_links(mirror: Mirror, is_excluded: [Bool]) -> Bool {
 
   for at, edge in mirror.edges {
     if is_excluded[at] and not edge.is_link() { return false }
+  }
+
+  true
+}
+
+fn excludes_links_above(mirror: Mirror, is_excluded: [Bool]) -> Bool {
+  require is_excluded.size == mirror.edges.size
+  claim result == stays_in_the_survey(mirror.edges, is_excluded)
+
+  for at, edge in mirror.edges {
+    if edge.kind is :link_above(_) and not is_excluded[at] { return false }
   }
 
   true

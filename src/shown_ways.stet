@@ -29,6 +29,8 @@ pub fn shown_ways(mirror: Mirror, is_excluded: [Bool]) -> List<Size?> {
 // Leaves out each edge that's excluded, or that takes more links to its target than another way.
 fn exits_with_fewest_links(mirror: Mirror, is_excluded: [Bool]) -> List<List<Int>> {
   open = mirror.exits(edge => not is_excluded[edge])
+
+  // allow(slow-guard): it loops over the one start.
   highest_first = mirror.graph_of(edge => not is_excluded[edge]).postorder([top]).reversed()
   var fewest = List.filled(mirror.folder_count(), Int.max_value())
   fewest[top] = 0

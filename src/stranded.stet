@@ -27,6 +27,7 @@ pub fn refuse_if_stranded(mirror: Mirror) {
 
   if mirror.outside_tops.is_empty() { return }
 
+  // allow(slow-guard): it loops over the one start.
   is_entered = mirror.graph_of(edge => mirror.is_entrance(edge)).reached([top])
   if not is_entered.has(false) { return }
   if not passes_check(mirror, is_entered) {
