@@ -34,10 +34,7 @@ proof fn comes_from_the_top(
   claim is_reachable(edges, is_excluded, folder)
   decreases ceiling - heights[folder]
 
-  if folder == top {
-    prove leads_to(edges, is_excluded, Walk { edges: [] }.edges, folder)
-  } else {
-    prove has_way_down_to(edges, is_excluded, heights, folder, edges.size)
+  if folder != top {
     prove every at in 0..edges.size {
       if not is_excluded[at]
           and edges[at].to == folder

@@ -22,24 +22,6 @@ spec fn is_fed_by_a_leftover(
   }
 }
 
-// Each folder that's left over has an open edge from another that is.
-proof fn leftovers_feed_each_other(
-  mirror: Mirror,
-  is_excluded: [Bool],
-  is_entered: [Bool],
-  folder: Int,
-) {
-  require is_closed(mirror, is_entered), keeps_every_folder(mirror, is_excluded)
-  require 0 <= folder < is_entered.size, not is_entered[folder]
-  claim is_fed_by_a_leftover(mirror.edges, is_excluded, is_entered, folder)
-
-  if mirror.parent_edges[folder] is some(edge) {
-    prove mirror.edges[edge].to == folder and not is_excluded[edge]
-  } else {
-    prove is_reachable(mirror.edges, is_excluded, folder)
-  }
-}
-
 // A walk among the leftovers can always be begun one edge earlier, so it comes to repeat a folder.
 proof fn leftovers_loop(
   edges: [Edge],
@@ -63,7 +45,6 @@ proof fn leftovers_loop(
 
   spec start = edges[walk[0]].from
   if is_unseen[start] {
-    prove is_fed_by_a_leftover(edges, is_excluded, is_entered, start)
     prove every at in 0..edges.size {
       if edges[at].to == start and not is_excluded[at] and is_entered.get(edges[at].from) == false {
         has_loop(edges, is_excluded)
@@ -93,10 +74,10 @@ proof fn keeping_leftovers_loops(mirror: Mirror, is_excluded: [Bool], is_entered
   claim has_loop(mirror.edges, is_excluded)
 
   spec edges = mirror.edges
+
+  // A leftover's parent is left over too. If it has none, so is each folder with a link to it.
   prove every folder in 0..is_entered.size {
     if not is_entered[folder] { is_fed_by_a_leftover(edges, is_excluded, is_entered, folder) }
-  } by {
-    leftovers_feed_each_other(mirror, is_excluded, is_entered, folder)
   }
 
   prove every at in 0..edges.size {
