@@ -27,7 +27,7 @@
    end with 2. It's the last line on standard error, and changes no answer.
 10. A survey is refused, with 2 and nothing on standard output, exactly when no choice both ends
     every loop and leaves a way in to every folder. That can only happen with `--follow`.
-11. Without `--follow`, or when no link leads out, the option makes no difference to any answer.
+11. When no link leads out, `--follow` makes no difference to any answer.
 
 ## Other rules that a user would notice
 - Little-used wins over few. Any number of unused links is excluded sooner than one that has a
@@ -72,9 +72,9 @@
   surveyed folder that holds it, and the report calls the target `a folder above it`.
 - The aim of the choice is the same, among the choices that leave a way in. A link that every such
   choice excludes, or that's a folder's last way in, isn't one of the 12 "links to choose among".
-- A refusal names the top of an outside tree. It looks for one that no choice can reach. If each can
-  be reached, but not all at once, it names one that's lost to the others. Unreadable places are
-  named before it, since another way in may be behind them.
+- A refusal names an outside folder whose parent isn't surveyed. It looks for one that no choice can
+  reach, by a heuristic. If each can be reached, but not all at once, it names one that's lost to the
+  others. Unreadable places are named before it, since another way in may be behind them.
 - The outside folders are part of each reading. An unreadable place there is named by its real path.
   A target that can't be opened counts as a folder, and as one such place. If no two readings agree,
   it's the mirror that's named, wherever the change was.

@@ -49,18 +49,57 @@ Disallow: /latest/manual/
 | `--base ADDRESS` | Where the mirror is served, such as `/pub/`. The default is `/` |
 | `--top N` | How many addresses to show for each exclusion. The default is 5 |
 | `--robots` | Print rules for robots.txt in place of the report |
+| `--follow` | Also survey the folders outside the mirror that its links lead to |
 
 It exits with 0 if there's no loop, 1 if there is, 2 on an error, and 3 if the survey is incomplete,
 whether or not it found loops. That's when part of the mirror couldn't be read, its links kept
-changing, or a link leads out of it. Such a link is named, but never followed or excluded. A link to
-a file, a broken link, a link to a folder above the mirror and one that finally resolves inside don't
-lead out. Run it as the web server's user, so that it sees what visitors see.
+changing, or a link leads out of it and there's no `--follow`. Such a link is named, but not followed
+or excluded. A link to a file, a broken link, a link to a folder above the mirror and one that finally
+resolves inside don't lead out. Run it as the web server's user, so that it sees what visitors see.
 
 If the counts have requests and a link is excluded, but no request passes through any surveyed folder
 link, the last line on standard error warns you to check `--base`.
 
+## Links onto other disks
+
+With `--follow`, a link that leads out is a folder link like any other. Its target is surveyed with
+all that's below it, and the links there are followed in turn. For example, in /srv:
+
+```sh
+mkdir -p www data/debian
+ln -s ../data/debian www/debian
+ln -s .. data/debian/parent
+linktraps www --follow
+```
+```text
+Surveyed 2 folders and 2 folder links.
+Found 1 region where a crawler can go around forever.
+Exclude 1 link to end every loop that was found.
+
+Region 1: 1 folder and 1 link
+  Endless path: /debian/parent/debian/parent/debian/...
+  It repeats:   parent/debian/
+  Exclude /debian/parent/ -> a folder above it
+    Stored at /srv/data/debian/parent
+
+Followed out of the mirror:
+  /debian/ -> /srv/data/debian
+```
+
+The last way in to a folder is never excluded, however little it's used, and each folder is shown by
+an address that crosses no excluded link. A link to a folder above itself or above the mirror adds
+nothing to the survey, and is always excluded. The last list shows what the server exposes, apart from
+what's behind those links. An unreadable place outside is named by its real path, and gives exit 3.
+
 ## Limits
 
+- With `--follow`, there's rarely no choice that both ends every loop and leaves a way in to every
+  folder. That's so with `m/a -> ../d1/x`, `d1/x/b -> ../../d2` and `d2/c -> ../d1`, where the only way
+  to d1 is from below it. Then it prints nothing, exits with 2, and says `linktraps: can't end every
+  loop and still reach PATH`. Give that folder another way in, or remove the links to it.
+- A request through a link to an unsurveyed folder above is only followed back down to where the link
+  is stored, or to the mirror if that's below it. If it turns off to another surveyed disk, it doesn't
+  count for the links there.
 - One stray match silences the warning, so its absence doesn't show that `--base` is right.
 - Little-used wins over few, so it may exclude many unused links to spare one that has a single
   request.
@@ -73,6 +112,8 @@ link, the last line on standard error warns you to check `--base`.
   and a `latest` link, can be enough for that. The report still lists the links.
 - A mirror of 200,000 folders and a million files and links took 4 s and 155 MB. A single region of
   200,000 random links took 30 s, and a region's time can grow with the square of its links.
+  A web root of 5,000 links to small folders took 0.14 s with `--follow`, against 0.09 s with the
+  folders inside it.
 
 ## How sure it is
 
@@ -82,21 +123,27 @@ Every proof is about the graph that the scan made. That it matches the disk is o
 the regions are checked against the graph. It's proved (src/promises.stet, src/regions.stet) that
 they pass only if:
 - no loop remains,
-- every real folder can still be reached from the top, and so can the files in it, if the server
-  lists them all,
+- every surveyed folder, on any disk, can still be reached from the top, and so can the files in it,
+  if the server lists them all,
 - only symbolic links are excluded,
-- restoring any one of them brings a loop back, and
+- restoring any one of them brings a loop back,
+- every link to an unsurveyed folder above is excluded, so a crawler stays in what was read, and
 - each loop lies within a region, and each region's example is a real loop through one of its links.
 
 The program would stop with a panic sooner than print what failed. That it always finds something
 that passes is only tested, and so is that two regions are never shown as one.
 
+A refusal is checked on every run too (src/stranded.stet). It's proved that a survey is refused only
+if no choice ends every loop and reaches every folder, and that where there's no such choice, it
+prints nothing and exits with 2. Which folder it names is only tested.
+
 **Proved:**
 - **The exit code** (src/main.stet). A survey ends with 0 or 1 only if the scan met nothing that it
-  couldn't read and no link that leads out, and then with 1 exactly when there's a loop. Unless there's
-  an error, it ends with 3 exactly when the scan met either. That the scan notices them all is only
-  tested, by failing each of its disk calls in turn and on random trees with a second disk. So is
-  what the summary and standard error say of them.
+  couldn't read and left no link out of the mirror unfollowed, and then with 1 exactly when there's a
+  loop. Unless there's an error, it ends with 3 exactly when the scan met either. That the scan
+  notices them all is only tested, by failing each of its disk calls in turn and on random trees with
+  a second disk. So are what the summary and standard error say of them, and that `--follow` reads
+  just the right folders.
 - **The robots.txt rules** (src/robots.stet, src/crawler.stet), as they're printed. Each address that
   still leads to an excluded link has a rule, and there's no other rule. So a crawler that obeys them
   never comes back to a folder on its own path, wherever it starts, and they hide no folder or file
@@ -106,8 +153,8 @@ that passes is only tested, and so is that two regions are never shown as one.
   isn't covered. Reading `--base`, which punctuation each spelling escapes, the comments above the
   rules, and that rules which fit are never refused are only tested.
 - **The report leaves out no region and no exclusion** (src/report.stet). What their lines say,
-  including how an endless path is written as an address, is only tested, and so is that no other
-  link is listed.
+  including the address by which a folder or an endless path is shown and where a link is stored, is
+  only tested. So are the list of what was followed, and that no other link is listed.
 - **The requests** (src/traffic.stet). Once a line of the counts has been read as an address, it
   counts once for each link that it passes through, and for no other. The total and the addresses
   for each exclusion, and the number affected, are worked out from exactly those. Reading the lines,
@@ -123,11 +170,14 @@ has two entries with the same name.
 **Only tested:**
 - All that's marked so above. On 600 random real trees, test/random_trees.py compares the report with
   an independent model, and crawls the tree by its robots.txt. One test has wget crawl a served
-  mirror with and without the rules.
+  mirror with and without the rules. On 800 random webs of real folders, test/random_disks.py compares
+  `--follow` with a model that tries every choice.
+- That `--follow` changes no answer when no link leads out.
 - That a folder or a link which moves during the survey can't hide a loop. That's tried for one move,
   before each disk call in turn.
 - That the excluded links are little used. For a region with up to 12 links to choose among, the
-  choice is the best there is. A larger one gets a heuristic, which may miss the best.
+  choice is the best there is that leaves a way in. A larger one gets a heuristic, which may miss the
+  best.
 
 **Not tested:** mount points. Permissions and moves are tested on a simulated disk alone.
 
