@@ -1,10 +1,9 @@
 # Notes
 
 ## Open questions about the spec
-- Should a request be followed sideways through a link to an unsurveyed folder above? With
-  `debian/parent -> ..`, the address `/debian/parent/ubuntu/self/` can reach another surveyed disk.
-  The ticket has such a link lead back down to one folder, so the request counts for `parent` and not
-  for `self`. It's among the "Requests affected" either way, since `parent` is always excluded.
+- What should happen when the kept addresses leave no choice? `--keep /latest/manual/download/` keeps
+  both links of README.md's first loop. The ticket doesn't say. Any answer would break rule 1, 2, 7
+  or 12, so the survey is refused, as rule 10 now says.
 
 ## Rules that must always hold
 1. With the exclusions applied, a crawler can't go around forever.
@@ -26,15 +25,19 @@
    excluded, no request passes through any surveyed folder link, excluded or not, and the run doesn't
    end with 2. It's the last line on standard error, and changes no answer.
 10. A survey is refused, with 2 and nothing on standard output, exactly when no choice both ends
-    every loop and leaves a way in to every folder. That can only happen with `--follow`.
+    every loop and leaves a way in to every folder. A choice is among the links that aren't kept.
+    That can only happen with `--follow` or `--keep`.
 11. When no link leads out, `--follow` makes no difference to any answer.
+12. No report or robots.txt that's printed excludes a link that a kept address passes through.
+13. The order of the `--keep` options never changes which links are excluded.
 
 ## Other rules that a user would notice
 - Little-used wins over few. Any number of unused links is excluded sooner than one that has a
   request, and the number of links only settles ties.
 - The choice aims for the least sum of the excluded links' requests, in which a request through two
   of them counts twice. The summary's "Requests affected" counts it once.
-- A link to its own folder or to one above it is always excluded, however popular.
+- A link to its own folder or to one above it is always excluded, however popular. Keeping it gets
+  a refusal.
 - Without counts, the aim is the fewest links. The same mirror and counts give the same choice.
 - A link leads where Linux finally resolves it. Links to files, broken links and links that only
   point at each other are ignored. A path is called endless though Linux gives up after 40 links.
@@ -70,6 +73,9 @@
 - A link to a folder above itself or above the mirror adds nothing to the survey, and is always
   excluded. If its target is unsurveyed and not above the mirror, it leads back down to the topmost
   surveyed folder that holds it, and the report calls the target `a folder above it`.
+- A request through a link to an unsurveyed folder above is followed only back down to the folder
+  that the link leads back to. With `debian/parent -> ..`, `/debian/parent/ubuntu/self/` counts for
+  `parent` and not for `self`. It's among the "Requests affected", since `parent` is always excluded.
 - The aim of the choice is the same, among the choices that leave a way in. A link that every such
   choice excludes, or that's a folder's last way in, isn't one of the 12 "links to choose among".
 - A refusal names an outside folder whose parent isn't surveyed. It looks for one that no choice can
@@ -83,3 +89,15 @@
   its folder's address and its own name, and if it's stored outside, by `Stored at` its real path.
 - The report ends with each surveyed outside folder whose parent isn't surveyed, in byte order of
   their real paths.
+
+### With `--keep`
+- A kept link isn't one of the 12 "links to choose among". Nor is a link that has to go, or has to
+  stay, because of the kept ones.
+- Only the links on the address itself are kept. A link below it may still be excluded.
+- The addresses are read before the mirror is, and the first that's malformed or outside `--base` is
+  the one that's named.
+- A refusal names the first address that leaves no choice, together with those before it, and says
+  whether it would do so alone. If there's no choice even without `--keep`, it names a folder.
+- Each `--keep` that passes through no surveyed folder link gets its own warning, in the order given,
+  before the places that weren't surveyed. So does one whose only link leads out and isn't followed.
+  The warnings are given even if the survey is then refused.
