@@ -15,9 +15,9 @@ const max_exact_links = 12
 pub fn choose(mirror: Mirror, regions: [Region], requests: [Int]) -> List<Bool> {
   require requests.size == mirror.edges.size
   claim if succeeds { promises.keeps_promises(mirror, result) }
-  claim fails == not promises.has_a_choice(mirror)
+  claim fails == not promises.has_a_choice(mirror, mirror.no_edges())
 
-  refuse_if_stranded(mirror)
+  refuse_if_stranded(mirror, mirror.no_edges())
   is_excluded = propose(mirror, regions, requests)
   if not promises.check(mirror, is_excluded) { panic("the exclusions failed their check") }
   is_excluded

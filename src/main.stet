@@ -97,7 +97,7 @@ fn run(options: Options, take base: List<Text>) -> Outcome {
 
   // If no choice would do, there's no output at all.
   claim every scan(_, _) returned found {
-    has_a_choice(found.mirror) or (fails and io.printed() == "".bytes)
+    has_a_choice(found.mirror, found.mirror.no_edges()) or (fails and io.printed() == "".bytes)
   }
 
   // The warning is given exactly when it's deserved and there's no error, and it comes last.
@@ -144,7 +144,9 @@ fn main() -> u8 {
   claim if result <= 1 { scan(_, _) returned _ or cli.report called }
 
   // If no choice would do, it ends with 2.
-  claim every scan(_, _) returned found { has_a_choice(found.mirror) or result == 2 }
+  claim every scan(_, _) returned found {
+    has_a_choice(found.mirror, found.mirror.no_edges()) or result == 2
+  }
 
   // Unless it ends in an error, a survey gives 3 exactly when it's incomplete.
   claim (result == 3)

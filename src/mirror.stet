@@ -74,6 +74,9 @@ pub fn Mirror.folder_count(self) -> Int { @parent_edges.size }
 
 pub fn Mirror.link_count(self) -> Int { @edges.count(edge => edge.is_link()) }
 
+// A flag for each edge, with none of them set.
+pub fn Mirror.no_edges(self) -> List<Bool> { List.filled(@edges.size, false) }
+
 // Returns the new folder's number.
 pub fn Mirror.add_folder(edit self, parent: Size, name: Str) -> Size {
   require parent < @folder_count()

@@ -58,10 +58,16 @@ pub spec fn keeps_every_folder(mirror: Mirror, is_excluded: [Bool]) -> Bool {
 // Any flags at all, for the claims about every choice.
 pub spec data Choice { is_excluded: [Bool] }
 
-// Whether some choice both ends every loop and leaves a way in to every folder.
-pub spec fn has_a_choice(mirror: Mirror) -> Bool {
+pub spec fn spares(is_kept: [Bool], is_excluded: [Bool]) -> Bool {
+  is_kept.size == is_excluded.size
+    and every at in 0..is_kept.size { not (is_kept[at] and is_excluded[at]) }
+}
+
+// Whether some choice spares the kept links, ends every loop and leaves a way in to every folder.
+pub spec fn has_a_choice(mirror: Mirror, is_kept: [Bool]) -> Bool {
   any choice: Choice {
-    keeps_every_folder(mirror, choice.is_excluded)
+    spares(is_kept, choice.is_excluded)
+      and keeps_every_folder(mirror, choice.is_excluded)
       and not has_loop(mirror.edges, choice.is_excluded)
   }
 }

@@ -136,3 +136,17 @@ pub fn goes_around(mirror: Mirror, edges: [Int]) -> Bool {
 
   not edges.is_empty()
 }
+
+// The flags for the edges, given the names of some links.
+pub fn links_named(mirror: Mirror, names: [Str]) -> List<Bool> {
+  mirror.edges.map(edge => edge.is_link() and names.has(edge.name))
+}
+
+// Every set of links whose exclusion leaves no loop and reaches every folder, as a bit for each.
+pub fn good_choices(mirror: Mirror) -> List<Int> {
+  List.filled_by(1 << mirror.link_count(), choice => choice).filter(choice => {
+    is_excluded = flags_of(mirror, choice)
+    not loops(mirror, edge => not is_excluded[edge])
+      and reaches_all(mirror, edge => not is_excluded[edge])
+  })
+}

@@ -1,14 +1,15 @@
-// Whether every loop can be ended while every folder keeps a way in.
+// Whether every loop can be ended while every folder keeps a way in, and the kept links stay open.
 //
-// It can be exactly when entrances alone lead to every folder. If they do, one entrance for each
-// folder makes a tree. If they don't, each folder that's left over has an edge from another such
-// folder that has to stay open, and those edges make a loop.
+// It can be exactly when a search by entrances enters every folder. If it does, the edges that go
+// forward in its order will do. If it doesn't, each folder that's left over has an edge from
+// another such folder that has to stay open, and those edges make a loop.
 import printf
 import system
+import ./entrances { Entrances }
 import ./maze { Maze }
 import ./mirror { Edge, Mirror, top }
 import ./promises {
-  Choice, Walk, has_a_choice, has_loop, is_loop, is_reachable, is_walk, keeps_every_folder,
+  Choice, Walk, has_a_choice, has_loop, is_loop, is_reachable, is_walk, keeps_every_folder, spares,
 }
 
 part proofs/stranded
@@ -22,36 +23,57 @@ Stranded is Shown {
   }
 }
 
-pub fn refuse_if_stranded(mirror: Mirror) {
-  claim if fails { not has_a_choice(mirror) }
+// There's a choice, but only if a kept link goes.
+pub data TooMuchKept {}
 
-  if mirror.outside_tops.is_empty() { return }
+pub fn refuse_if_stranded(mirror: Mirror, is_kept: [Bool]) {
+  require is_kept.size == mirror.edges.size
+  claim if fails { not has_a_choice(mirror, is_kept) }
 
-  // allow(slow-guard): it loops over the one start.
-  is_entered = mirror.graph_of(edge => mirror.is_entrance(edge)).reached([top])
-  if not is_entered.has(false) { return }
-  if not passes_check(mirror, is_entered) {
+  if not leaves_no_choice(mirror, is_kept) { return }
+  if not leaves_no_choice(mirror, mirror.no_edges()) { fail TooMuchKept {} }
+  fail Stranded { real_path: mirror.outside_tops[top_to_name(mirror)] }
+}
+
+pub fn leaves_no_choice(mirror: Mirror, is_kept: [Bool]) -> Bool {
+  require is_kept.size == mirror.edges.size
+  claim if result { not has_a_choice(mirror, is_kept) }
+
+  if mirror.outside_tops.is_empty() and not is_kept.has(true) { return false }
+
+  var entrances = Entrances.new(mirror, is_kept)
+  entrances.search([top])
+  is_entered = List.filled_by(mirror.folder_count(), folder => entrances.has_entered(folder))
+  if not is_entered.has(false) { return false }
+  if not passes_check(mirror, is_kept, is_entered) {
     panic("the search for entered folders failed its check")
   }
 
   prove every choice: Choice {
-    if keeps_every_folder(mirror, choice.is_excluded) { has_loop(mirror.edges, choice.is_excluded) }
+    if spares(is_kept, choice.is_excluded) and keeps_every_folder(mirror, choice.is_excluded) {
+      has_loop(mirror.edges, choice.is_excluded)
+    }
   } by {
-    keeping_leftovers_loops(mirror, choice.is_excluded, is_entered)
+    keeping_leftovers_loops(mirror, is_kept, choice.is_excluded, is_entered)
   }
 
-  fail Stranded { real_path: mirror.outside_tops[top_to_name(mirror)] }
+  true
 }
 
-fn passes_check(mirror: Mirror, is_entered: [Bool]) -> Bool {
-  require is_entered.size == mirror.folder_count()
-  claim if result { is_closed(mirror, is_entered) }
+fn passes_check(mirror: Mirror, is_kept: [Bool], is_entered: [Bool]) -> Bool {
+  require is_kept.size == mirror.edges.size, is_entered.size == mirror.folder_count()
+  claim if result { is_closed(mirror, is_kept, is_entered) }
 
+  var is_held_back = List.filled(mirror.folder_count(), false)
   for at, edge in mirror.edges {
-    if mirror.is_entrance(at) and is_entered[edge.from] and not is_entered[edge.to] { return false }
+    if not is_entered[edge.from] and (is_kept[at] or not edge.is_link()) {
+      is_held_back[edge.to] = true
+    }
   }
 
-  is_entered[top]
+  (is_entered[top] or is_held_back[top]) and mirror.edges.all(edge => {
+    not is_entered[edge.from] or is_entered[edge.to] or is_held_back[edge.to]
+  })
 }
 
 // A folder may be lost to one choice and not to another, so this looks for one that's lost even to

@@ -1,7 +1,7 @@
-import ./samples { flags_of, loops, mirror_of, reaches_all, disks, ways }
+import ./samples { disks, flags_of, good_choices, links_named, loops, mirror_of, reaches_all, ways }
 
 fn named_in(mirror: Mirror) -> Text? {
-  refuse_if_stranded(mirror) catch e { return e.real_path }
+  refuse_if_stranded(mirror, mirror.no_edges()) catch Stranded { real_path } { return real_path }
   none
 }
 
@@ -44,4 +44,33 @@ test "a survey is refused just when no choice works, with a folder that none rea
   }
 
   expect refusals > 20
+}
+
+fn refuse_keeping(lines: [Str], names: [Str]) {
+  mirror = mirror_of(lines)
+  refuse_if_stranded(mirror, links_named(mirror, names))
+}
+
+test "links that make a loop can't all be kept" {
+  lines = ["a/x -> /b", "b/c/y -> /a", "a/self -> /a", "b/home -> /"]
+  refuse_keeping(lines, [each("x", "y")])
+  expect refuse_keeping(lines, ["x", "y"]) fails TooMuchKept {}
+  expect refuse_keeping(lines, [each("self", "home")]) fails TooMuchKept {}
+}
+
+test "a link can't be kept if the only way in to a folder would then make a loop" {
+  expect refuse_keeping(trap + ["d -> @d2"], ["a", "b"]) fails TooMuchKept {}
+  refuse_keeping(trap + ["d -> @d1"], ["a", "b"])
+
+  // Without another way in, the kept links aren't to blame.
+  expect refuse_keeping(trap, ["a", "b"]) fails Stranded { real_path: "/d1" }
+}
+
+test "any set of links can be kept just when some choice that works spares it" {
+  mirror = disks(u64(each(0..300)), 8)
+  choices = good_choices(mirror)
+  for kept in 0..1 << mirror.link_count() {
+    expect leaves_no_choice(mirror, flags_of(mirror, kept))
+      == choices.all(choice => (choice & kept) != 0)
+  }
 }

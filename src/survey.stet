@@ -27,7 +27,7 @@ pub type Survey {
   }
 
 pub fn Survey.new(take scan: Scan, take traffic: Traffic) -> Survey {
-  claim fails == not has_a_choice(scan.mirror)
+  claim fails == not has_a_choice(scan.mirror, scan.mirror.no_edges())
 
   regions = find_regions(scan.mirror)
   is_excluded = choose(scan.mirror, regions, traffic.counts(scan.mirror))

@@ -1,11 +1,29 @@
 part of stranded
 
-// The folders with these flags include the top, and no entrance leads out of them.
-spec fn is_closed(mirror: Mirror, is_entered: [Bool]) -> Bool {
-  is_entered.size == mirror.parent_edges.size and is_entered[top] and every edge in mirror.edges {
-    if is_entered[edge.from] and (edge.kind is :subfolder or mirror.parent_edges[edge.to] is none) {
-      is_entered[edge.to]
-    }
+// Whether one of the first `count` edges is a fixed one to this folder, from one that's left over.
+spec fn waits_for_a_leftover(
+  edges: [Edge],
+  is_kept: [Bool],
+  is_entered: [Bool],
+  folder: Int,
+  count: Int,
+) -> Bool {
+  any at in 0..count {
+    at < edges.size
+      and edges[at].to == folder
+      and (edges[at].kind is :subfolder or is_kept.get(at) == true)
+      and is_entered.get(edges[at].from) == false
+  }
+}
+
+// The top has a flag, and so has each folder that an edge leads to from one with a flag, unless it
+// waits for one without.
+spec fn is_closed(mirror: Mirror, is_kept: [Bool], is_entered: [Bool]) -> Bool {
+  edges = mirror.edges
+  is_entered.size == mirror.parent_edges.size and every folder in 0..is_entered.size {
+    is_entered[folder]
+      or waits_for_a_leftover(edges, is_kept, is_entered, folder, edges.size)
+      or (folder != top and every edge in edges { edge.to != folder or not is_entered[edge.from] })
   }
 }
 
@@ -67,15 +85,21 @@ proof fn leftovers_loop(
   }
 }
 
-proof fn keeping_leftovers_loops(mirror: Mirror, is_excluded: [Bool], is_entered: [Bool]) {
-  require is_closed(mirror, is_entered),
+proof fn keeping_leftovers_loops(
+  mirror: Mirror,
+  is_kept: [Bool],
+  is_excluded: [Bool],
+  is_entered: [Bool],
+) {
+  require is_closed(mirror, is_kept, is_entered),
+    spares(is_kept, is_excluded),
     is_entered.has(false),
     keeps_every_folder(mirror, is_excluded)
   claim has_loop(mirror.edges, is_excluded)
 
   spec edges = mirror.edges
 
-  // A leftover's parent is left over too. If it has none, so is each folder with a link to it.
+  // A leftover has a fixed edge from another. If not, each folder with a link to it is left over.
   prove every folder in 0..is_entered.size {
     if not is_entered[folder] { is_fed_by_a_leftover(edges, is_excluded, is_entered, folder) }
   }

@@ -1,0 +1,52 @@
+// The order in which a crawler's folders can come, once there's no loop.
+//
+// An edge is fixed if it can't be excluded, as a subfolder or a kept link. A folder has to come
+// after every folder with a fixed edge to it, and those edges are its entrances. If it has none, as
+// the top of an outside tree may not, each link to it is an entrance, and any one will do.
+import ./mirror { Mirror, top }
+
+pub type Entrances {
+  pub readonly is_entrance: List<Bool>,  // for each edge
+  pub readonly needed: List<Int>,        // for each folder, how many have to come before it
+  targets: List<List<Int>>,              // where the entrances lead from each folder
+  // The rest is about the latest search.
+  arrivals: List<Int>,
+  touched: List<Int> = [],
+}
+
+// `is_kept` has a flag for each edge.
+pub fn Entrances.new(mirror: Mirror, is_kept: [Bool]) -> Entrances {
+  // The start of the crawl counts as a fixed edge to the top.
+  var fixed_counts = List.filled(mirror.folder_count(), 0)
+  fixed_counts[top] = 1
+  for at, edge in mirror.edges {
+    if is_kept[at] or not edge.is_link() { fixed_counts[edge.to] += 1 }
+  }
+
+  is_entrance = List.filled_by(mirror.edges.size, at => {
+    is_kept[at] or not mirror.edges[at].is_link() or fixed_counts[mirror.edges[at].to] == 0
+  })
+
+  exits = mirror.exits(edge => is_entrance[edge])
+  Entrances {
+    is_entrance,
+    needed: fixed_counts.map(count => max(count, 1)),
+    targets: exits.map(edges => edges.map(edge => Int(mirror.edges[edge].to))),
+    arrivals: List.filled(mirror.folder_count(), 0),
+  }
+}
+
+// Enters every folder that it can, beginning with one arrival at each of `starts`.
+pub fn Entrances.search(edit self, starts: [Int]) {
+  for folder in @touched { @arrivals[folder] = 0 }
+  @touched.clear()
+
+  var waiting = copy starts
+  while waiting.pop() is some(folder) {
+    if @arrivals[folder] == 0 { @touched.push(folder) }
+    @arrivals[folder] += 1
+    if @arrivals[folder] == @needed[folder] { waiting.extend(@targets[folder]) }
+  }
+}
+
+pub fn Entrances.has_entered(self, folder: Int) -> Bool { @arrivals[folder] >= @needed[folder] }
