@@ -1,6 +1,6 @@
 // Chooses the links to exclude, so that few requests are affected, and then so that few links are.
 // Finding the very best choice is NP-hard (it's a minimum feedback arc set), so that's only done
-// for small regions. Every folder keeps a way in.
+// for small regions. Every folder keeps a way in, and no kept link is excluded.
 import ./maze { Maze }
 import ./mirror { Mirror }
 import ./promises
@@ -11,31 +11,36 @@ import ./ways_in { WaysLeft, doomed_links, reserve_ways_in }
 // Trying every choice among this many links takes about a millisecond at worst.
 const max_exact_links = 12
 
-// `requests` says how many requests pass through each edge. Returns whether each is excluded.
-pub fn choose(mirror: Mirror, regions: [Region], requests: [Int]) -> List<Bool> {
-  require requests.size == mirror.edges.size
-  claim if succeeds { promises.keeps_promises(mirror, result) }
-  claim fails == not promises.has_a_choice(mirror, mirror.no_edges())
+// `requests` says how many requests pass through each edge, and `is_kept` whether it has to stay.
+// Returns whether each is excluded.
+pub fn choose(mirror: Mirror, regions: [Region], requests: [Int], is_kept: [Bool]) -> List<Bool> {
+  require requests.size == mirror.edges.size, is_kept.size == mirror.edges.size
+  claim if succeeds {
+    promises.keeps_promises(mirror, result) and promises.spares(is_kept, result)
+  }
 
-  refuse_if_stranded(mirror, mirror.no_edges())
-  is_excluded = propose(mirror, regions, requests)
+  claim fails == not promises.has_a_choice(mirror, is_kept)
+
+  refuse_if_stranded(mirror, is_kept)
+  is_excluded = propose(mirror, regions, requests, is_kept)
   if not promises.check(mirror, is_excluded) { panic("the exclusions failed their check") }
+  if not promises.check_kept(is_kept, is_excluded) { panic("a kept link was excluded") }
   is_excluded
 }
 
-fn propose(mirror: Mirror, regions: [Region], requests: [Int]) -> List<Bool> {
+fn propose(mirror: Mirror, regions: [Region], requests: [Int], is_kept: [Bool]) -> List<Bool> {
   // One request outweighs all the links together, so their number only settles ties.
   request_cost = mirror.link_count() + 1
   costs = requests.map(count => i128(count) * request_cost + 1)
   var is_excluded = doomed_links(mirror)
-  reserved = reserve_ways_in(mirror, is_excluded, costs)
+  reserved = reserve_ways_in(mirror, is_kept, is_excluded, costs)
   var maze = Maze.new(mirror), ways_left = WaysLeft.new(mirror, is_excluded)
   for region in regions {
     // A doomed link goes however popular it is, and a last way in stays however little it's used.
     var candidates = List<Int>()
     for link in region.links {
       if is_excluded[link] { continue }
-      if ways_left.is_last(link) { maze.open(link) } else { candidates.push(link) }
+      if is_kept[link] or ways_left.is_last(link) { maze.open(link) } else { candidates.push(link) }
     }
 
     candidates.sort_by(link => -costs[link])

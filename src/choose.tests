@@ -1,16 +1,23 @@
 import random
 import ./mirror { Edge }
 import ./regions { find_regions }
-import ./samples { Sketch, SketchLink, disks, flags_of, loops, mirror_of, reaches_all }
+import ./samples {
+  Sketch, SketchLink, disks, flags_of, good_choices, links_named, loops, mirror_of, reaches_all,
+}
 import ./stranded { Stranded }
 
 // Returns the paths of the excluded links. A link that isn't in `counts` has no requests.
-fn exclusions(lines: [Str], counts: [(Str, Int)] = []) -> List<Text> {
+fn exclusions(lines: [Str], counts: [(Str, Int)] = [], kept: [Str] = []) -> List<Text> {
   mirror = mirror_of(lines)
   paths = List.filled_by(mirror.edges.size, edge => mirror.path_of(edge).join("/"))
   requests = paths.map(path => counts.first_where(count => count.0 == path)?.1 else 0)
   var excluded = List<Text>()
-  for edge, is_excluded in choose(mirror, find_regions(mirror), requests) {
+  for edge, is_excluded in choose(
+    mirror,
+    find_regions(mirror),
+    requests,
+    links_named(mirror, kept),
+  ) {
     if is_excluded { excluded.push(paths[edge]) }
   }
 
@@ -51,7 +58,7 @@ test "one link that many loops share goes in their place, unless it costs more" 
 test "no visitor loses a link if hiding unused ones would do" (sketch: Sketch) {
   mirror = sketch.mirror()
   requests = sketch.requests().map(count => count % 2)
-  is_excluded = choose(mirror, find_regions(mirror), requests)
+  is_excluded = choose(mirror, find_regions(mirror), requests, mirror.no_edges())
   if not loops(mirror, edge => requests[edge] > 0 or not mirror.edges[edge].is_link()) {
     for edge, count in requests { expect count == 0 or not is_excluded[edge] }
   }
@@ -96,7 +103,7 @@ fn tangle(seed: u64, link_count: Int) -> Sketch {
 test "up to twelve links, no other choice does less harm" {
   sketch = tangle(u64(each(0..120)), 12)
   mirror = sketch.mirror()
-  is_excluded = choose(mirror, find_regions(mirror), sketch.requests())
+  is_excluded = choose(mirror, find_regions(mirror), sketch.requests(), mirror.no_edges())
   expect harm_of(is_excluded, sketch.requests()) == least_harm(mirror, sketch.requests())
 }
 
@@ -104,7 +111,7 @@ test "larger tangles get a choice that passes the check" (seed: u64) {
   sketch = tangle(seed, 24)
   mirror = sketch.mirror()
   regions = find_regions(mirror)
-  is_excluded = choose(mirror, regions, sketch.requests())
+  is_excluded = choose(mirror, regions, sketch.requests(), mirror.no_edges())
   expect not loops(mirror, edge => not is_excluded[edge])
 
   // The report lists exclusions by region, so one outside them all would be left out.
@@ -141,7 +148,12 @@ test "with outside trees too, no other choice among twelve links does less harm"
   mirror = disks(seed, 12)
   requests = random_requests(mirror, seed, 6)
   least = least_harm(mirror, requests)
-  is_excluded = choose(mirror, find_regions(mirror), requests) catch Stranded { .. } {
+  is_excluded = choose(
+    mirror,
+    find_regions(mirror),
+    requests,
+    mirror.no_edges(),
+  ) catch Stranded { .. } {
     expect least.0 == Int.max_value()
     return
   }
@@ -163,7 +175,7 @@ test "links that leave no choice don't count toward the twelve" {
     requests.extend([0, 1])
   }
 
-  is_excluded = choose(mirror, find_regions(mirror), requests)
+  is_excluded = choose(mirror, find_regions(mirror), requests, mirror.no_edges())
   expect harm_of(is_excluded, requests) == (least.0 + 6, least.1 + 6)
 }
 
@@ -171,7 +183,12 @@ test "however many links, no visitor loses one if hiding unused ones would do" {
   seed = u64(each(0..300))
   mirror = disks(seed, 40)
   regions = find_regions(mirror)
-  some_choice = choose(mirror, regions, random_requests(mirror, seed, 99)) catch Stranded { .. } {
+  some_choice = choose(
+    mirror,
+    regions,
+    random_requests(mirror, seed, 99),
+    mirror.no_edges(),
+  ) catch Stranded { .. } {
     return
   }
 
@@ -180,5 +197,49 @@ test "however many links, no visitor loses one if hiding unused ones would do" {
     if is_excluded { requests[edge] = 0 }
   }
 
-  expect harm_of(choose(mirror, regions, requests), requests).0 == 0
+  expect harm_of(choose(mirror, regions, requests, mirror.no_edges()), requests).0 == 0
+}
+
+test "a kept link stays, however little it's used" {
+  ring = ["a/b -> /b", "b/c -> /c", "c/a -> /a"]
+  counts = [("b/c", 5), ("c/a", Int.max_value() - 5)]
+  expect exclusions(ring, counts, kept: ["b"]) == ["b/c"]
+  expect exclusions(ring, counts, kept: ["b", "c"]) == ["c/a"]
+}
+
+test "with kept links, no other choice that spares them does less harm" {
+  seed = u64(each(0..100))
+  mirror = if each(true, false) { disks(seed, 11) } else { tangle(seed, 11).mirror() }
+  requests = random_requests(mirror, seed, 6)
+  choices = good_choices(mirror)
+  var rng = random.new(seed)
+  for _ in 0..20 {
+    kept = rng.below(1 << 11) & rng.below(1 << 11)
+    sparing = choices.filter(choice => (choice & kept) == 0)
+    is_excluded = choose(mirror, find_regions(mirror), requests, flags_of(mirror, kept)) catch _ {
+      expect sparing.is_empty()
+      continue
+    }
+
+    expect harm_of(is_excluded, requests)
+      == sparing.map(choice => harm_of(flags_of(mirror, choice), requests)).min()
+  }
+}
+
+test "however many links, any that one choice leaves open can be kept, at no visitor's cost" {
+  seed = u64(each(0..300))
+  mirror = disks(seed, 40)
+  regions = find_regions(mirror)
+  var requests = random_requests(mirror, seed, 99), is_kept = mirror.no_edges()
+  some_choice = choose(mirror, regions, requests, is_kept) catch Stranded { .. } { return }
+  var rng = random.new(seed + 1)
+  for at, edge in mirror.edges {
+    is_open_link = edge.is_link() and not some_choice[at]
+    is_kept[at] = is_open_link and rng.below(4) == 0
+    requests[at] = if is_open_link and not is_kept[at] { rng.below(2) } else { 0 }
+  }
+
+  is_excluded = choose(mirror, regions, requests, is_kept)
+  expect harm_of(is_excluded, requests).0 == 0
+  for edge, kept in is_kept { expect not (kept and is_excluded[edge]) }
 }

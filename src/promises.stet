@@ -107,6 +107,17 @@ pub fn check(mirror: Mirror, is_excluded: [Bool]) -> Bool {
     and needs_each_exclusion(mirror, is_excluded)
 }
 
+pub fn check_kept(is_kept: [Bool], is_excluded: [Bool]) -> Bool {
+  require is_kept.size == is_excluded.size
+  claim result == spares(is_kept, is_excluded)
+
+  for at, kept in is_kept {
+    if kept and is_excluded[at] { return false }
+  }
+
+  true
+}
+
 fn excludes_only_links(mirror: Mirror, is_excluded: [Bool]) -> Bool {
   require is_excluded.size == mirror.edges.size
   claim if result {

@@ -33,3 +33,7 @@ test "the check agrees with the spec's words, for every choice of the first link
     expect check(mirror, is_excluded) == is_good
   }
 }
+
+test "a list that excludes a kept link is refused" {
+  expect check_kept([false, true], [true, false]) and not check_kept([false, true], [true, true])
+}

@@ -30,7 +30,7 @@ pub fn Survey.new(take scan: Scan, take traffic: Traffic) -> Survey {
   claim fails == not has_a_choice(scan.mirror, scan.mirror.no_edges())
 
   regions = find_regions(scan.mirror)
-  is_excluded = choose(scan.mirror, regions, traffic.counts(scan.mirror))
+  is_excluded = choose(scan.mirror, regions, traffic.counts(scan.mirror), scan.mirror.no_edges())
 
   // An exclusion is on a loop, and so it's in a region.
   proof exclusions_are_in_regions(scan.mirror, regions, is_excluded)

@@ -1,4 +1,5 @@
 // What keeping a way in to every folder asks of the choice. No folder may be stranded.
+import ./entrances { Entrances }
 import ./mirror { Mirror, top }
 
 // Returns whether each edge is a link that every choice excludes. That's when entrances can't lead
@@ -31,11 +32,16 @@ pub fn WaysLeft.exclude(edit self, link: Int) { @counts[@targets[link]] -= 1 }
 pub fn WaysLeft.restore(edit self, link: Int) { @counts[@targets[link]] += 1 }
 
 // Returns a link to the top of each outside tree. Together they reach every folder, and make no
-// loop.
+// loop, even with the kept links.
 //
-// It puts the folders in an order, in which each has an entrance from an earlier one. A link from a
-// later folder may have to go, so the next folder is the one with the least cost at stake in those.
-pub fn reserve_ways_in(mirror: Mirror, is_doomed: [Bool], costs: [i128]) -> Set<Int> {
+// It puts the folders in an order, in which each comes after the entrances that it needs. A link
+// from a later folder may have to go, so the next is the one with the least cost at stake in those.
+pub fn reserve_ways_in(
+  mirror: Mirror,
+  is_kept: [Bool],
+  is_doomed: [Bool],
+  costs: [i128],
+) -> Set<Int> {
   if mirror.outside_tops.is_empty() { return Set() }
 
   exits = mirror.exits(edge => not is_doomed[edge])
@@ -45,7 +51,8 @@ pub fn reserve_ways_in(mirror: Mirror, is_doomed: [Bool], costs: [i128]) -> Set<
     if not is_doomed[at] { at_stake[edge.to] += costs[at] }
   }
 
-  var entrances = List.filled(mirror.folder_count(), List<Int>())
+  entrances = Entrances.new(mirror, is_kept)
+  var arrived_by = List.filled(mirror.folder_count(), List<Int>())
   var is_placed = List.filled(mirror.folder_count(), false)
   var ready = Heap.of([Turn { component: 0, at_stake: 0, folder: top }], goes_before)
   while ready.pop(goes_before) is some(Turn { folder, .. }) {
@@ -54,8 +61,8 @@ pub fn reserve_ways_in(mirror: Mirror, is_doomed: [Bool], costs: [i128]) -> Set<
       to = mirror.edges[exit].to
       if is_placed[to] { continue }
       at_stake[to] -= costs[exit]
-      if mirror.is_entrance(exit) { entrances[to].push(exit) }
-      if not entrances[to].is_empty() {
+      if entrances.is_entrance[exit] { arrived_by[to].push(exit) }
+      if arrived_by[to].size >= entrances.needed[to] {
         turn = Turn { component: components[to], at_stake: at_stake[to], folder: to }
         ready.push(turn, goes_before)
       }
@@ -64,7 +71,7 @@ pub fn reserve_ways_in(mirror: Mirror, is_doomed: [Bool], costs: [i128]) -> Set<
 
   // A link from another component is on no loop, so reserving it costs nothing.
   Set.of(mirror.outside_tops.keys().map(folder => {
-    entrances[folder].max_by(
+    arrived_by[folder].max_by(
       link => (components[mirror.edges[link].from] != components[folder], costs[link])
     ) else panic("no folder is stranded")
   }))
