@@ -32,7 +32,7 @@ fn propose(mirror: Mirror, regions: [Region], requests: [Int], is_kept: [Bool]) 
   // One request outweighs all the links together, so their number only settles ties.
   request_cost = mirror.link_count() + 1
   costs = requests.map(count => i128(count) * request_cost + 1)
-  var is_excluded = doomed_links(mirror)
+  var is_excluded = doomed_links(mirror, is_kept)
   reserved = reserve_ways_in(mirror, is_kept, is_excluded, costs)
   var maze = Maze.new(mirror), ways_left = WaysLeft.new(mirror, is_excluded)
   for region in regions {

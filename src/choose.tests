@@ -243,3 +243,19 @@ test "however many links, any that one choice leaves open can be kept, at no vis
   expect harm_of(is_excluded, requests).0 == 0
   for edge, kept in is_kept { expect not (kept and is_excluded[edge]) }
 }
+
+test "kept links, and those that they doom, don't count toward the twelve" {
+  seed = u64(each(0..120))
+  sketch = tangle(seed, 12)
+  var mirror = sketch.mirror(), requests = sketch.requests()
+  least = least_harm(mirror, requests)
+  for folder in 1..=6 {
+    side = mirror.add_folder(0, "side{folder}")
+    mirror.add_link(Edge { from: folder, name: "out", to: side, kind: :link })
+    mirror.add_link(Edge { from: side, name: "back", to: folder, kind: :link })
+    requests.extend([0, 0, 1])
+  }
+
+  is_excluded = choose(mirror, find_regions(mirror), requests, links_named(mirror, ["out"]))
+  expect harm_of(is_excluded, requests) == (least.0 + 6, least.1 + 6)
+}

@@ -10,6 +10,7 @@ pub type Entrances {
   pub readonly needed: List<Int>,        // for each folder, how many have to come before it
   targets: List<List<Int>>,              // where the entrances lead from each folder
   // The rest is about the latest search.
+  pub readonly entered_from: List<Int>,  // for each folder that it entered
   arrivals: List<Int>,
   touched: List<Int> = [],
 }
@@ -32,20 +33,26 @@ pub fn Entrances.new(mirror: Mirror, is_kept: [Bool]) -> Entrances {
     is_entrance,
     needed: fixed_counts.map(count => max(count, 1)),
     targets: exits.map(edges => edges.map(edge => Int(mirror.edges[edge].to))),
+    entered_from: List.filled(mirror.folder_count(), top),
     arrivals: List.filled(mirror.folder_count(), 0),
   }
 }
 
 // Enters every folder that it can, beginning with one arrival at each of `starts`.
-pub fn Entrances.search(edit self, starts: [Int]) {
+pub fn Entrances.search(edit self, starts: [Int], may_enter: fn(Int) -> Bool) {
   for folder in @touched { @arrivals[folder] = 0 }
   @touched.clear()
 
-  var waiting = copy starts
-  while waiting.pop() is some(folder) {
+  var waiting = Deque<(Int, Int)>()
+  for start in starts { waiting.push_back((start, start)) }
+  while waiting.pop_front() is some((from, folder)) {
+    if not may_enter(folder) { continue }
     if @arrivals[folder] == 0 { @touched.push(folder) }
     @arrivals[folder] += 1
-    if @arrivals[folder] == @needed[folder] { waiting.extend(@targets[folder]) }
+    if @arrivals[folder] != @needed[folder] { continue }
+
+    @entered_from[folder] = from
+    for to in @targets[folder] { waiting.push_back((folder, to)) }
   }
 }
 

@@ -42,7 +42,7 @@ pub fn leaves_no_choice(mirror: Mirror, is_kept: [Bool]) -> Bool {
   if mirror.outside_tops.is_empty() and not is_kept.has(true) { return false }
 
   var entrances = Entrances.new(mirror, is_kept)
-  entrances.search([top])
+  entrances.search([top], _ => true)
   is_entered = List.filled_by(mirror.folder_count(), folder => entrances.has_entered(folder))
   if not is_entered.has(false) { return false }
   if not passes_check(mirror, is_kept, is_entered) {

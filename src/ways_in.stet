@@ -4,9 +4,52 @@ import ./mirror { Mirror, top }
 
 // Returns whether each edge is a link that every choice excludes. That's when entrances can't lead
 // to its own folder without passing its target, as with a link to a folder above it.
-pub fn doomed_links(mirror: Mirror) -> List<Bool> {
+pub fn doomed_links(mirror: Mirror, is_kept: [Bool]) -> List<Bool> {
   dominators = mirror.graph_of(edge => mirror.is_entrance(edge)).dominators(top)
-  mirror.edges.map(edge => dominators.dominates(edge.to, edge.from))
+  var is_doomed = mirror.edges.map(edge => dominators.dominates(edge.to, edge.from))
+  if is_kept.has(true) { doom_around_kept(mirror, is_kept, edit is_doomed) }
+  is_doomed
+}
+
+// Dominators don't know that a folder waits for every kept link to it. So for each target that a
+// kept link may depend on, this searches the target's region to see what can be entered without it.
+fn doom_around_kept(mirror: Mirror, is_kept: [Bool], edit is_doomed: [Bool]) {
+  components = mirror.graph_of(_ => true).strongly_connected_components().labels
+  var entrances = Entrances.new(mirror, is_kept)
+  is_before_kept = folders_before_kept(mirror, is_kept, edit entrances)
+  var starts = Map<u32, List<Int>>(), links_to = Map<Int, List<Int>>()
+  starts[components[top]] = [top]
+  for at, edge in mirror.edges {
+    if components[edge.from] != components[edge.to] {
+      if entrances.is_entrance[at] { starts.get_or_insert(components[edge.to], []).push(edge.to) }
+    } else if is_before_kept[edge.to] and edge.is_link() and not is_kept[at] and not is_doomed[at] {
+      links_to.get_or_insert(edge.to, []).push(at)
+    }
+  }
+
+  for target, links in links_to {
+    region = components[target]
+    entrances.search(starts[region], folder => folder != target and components[folder] == region)
+    for link in links {
+      is_doomed[link] = not entrances.has_entered(mirror.edges[link].from)
+    }
+  }
+}
+
+// Flags some folders that are enough to enter each one that holds a kept link.
+fn folders_before_kept(mirror: Mirror, is_kept: [Bool], edit entrances: Entrances) -> List<Bool> {
+  var holds_kept = List.filled(mirror.folder_count(), false)
+  for at, edge in mirror.edges {
+    if is_kept[at] { holds_kept[edge.from] = true }
+  }
+
+  entrances.search([top], _ => true)
+  used = mirror.graph_of(at => {
+    edge = mirror.edges[at]
+    is_kept[at] or not edge.is_link() or entrances.entered_from[edge.to] == edge.from
+  })
+
+  used.ancestors(holds_kept)
 }
 
 // How many edges still lead to each folder. With no loop, it's enough that each has one, since
