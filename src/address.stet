@@ -65,6 +65,11 @@ pub fn parse(logged: [u8]) -> Address? {
   address
 }
 
+// Reads an address as the counts have it.
+pub fn parse_logged(logged: [u8]) -> Address? { parse(without_log_escapes(logged.trim())) }
+
+pub fn Address.is_under(self, base: [Text]) -> Bool { @names.first_items(base.size) == base }
+
 fn without_host(target: [u8]) -> [u8]? {
   if target.starts_with("/") { return target }
   rest = try (target.strip_prefix("http://") else target.strip_prefix("https://"))
@@ -72,7 +77,7 @@ fn without_host(target: [u8]) -> [u8]? {
 }
 
 // Returns what the client sent. An access log shows some bytes as \xC3, \" or \\.
-pub fn without_log_escapes(logged: [u8]) -> List<u8> {
+fn without_log_escapes(logged: [u8]) -> List<u8> {
   var sent = List<u8>(), at = 0
   while at < logged.size {
     (byte, size) = log_escape(logged[at..]) else (logged[at], 1)

@@ -53,8 +53,7 @@ pub fn Traffic.add_line(edit self, mirror: Mirror, line: [u8]) {
   count = digits.to_int() else fail BadLine.too_many
   @total = @total.checked_add(count) else fail BadLine.too_many
 
-  sent = address.without_log_escapes(text[count_end..].trim())
-  if address.parse(sent) is some(asked) and asked.names.first_items(@base.size) == @base {
+  if address.parse_logged(text[count_end..]) is some(asked) and asked.is_under(@base) {
     @add(mirror, asked, count)
   } else {
     @elsewhere += count
@@ -110,7 +109,7 @@ spec fn passes_through(names: [[u8]], edges: [Edge], edge: Int) -> Bool {
 }
 
 // Follows an address for as long as it names folders. A link that's crossed twice is listed once.
-fn links_crossed(mirror: Mirror, names: [Text]) -> List<Int> {
+pub fn links_crossed(mirror: Mirror, names: [Text]) -> List<Int> {
   spec edges = mirror.edges
   claim is_rising(result)
   claim every link in result {
