@@ -1,8 +1,10 @@
 // linktraps MIRROR [--counts FILE] [--base ADDRESS] [--top N] [--robots] [--follow]
+//   [--keep ADDRESS]...
 import cli
 import io
 import system
 import ./address
+import ./keep { KeptAddress, read_kept }
 import ./mirror { Mirror }
 import ./promises { has_a_choice, has_loop, none_excluded }
 import ./report { Style, report }
@@ -22,9 +24,12 @@ data Options {
   top: Size = 5,            // how many addresses to show for each exclusion
   robots: Bool,             // print rules for robots.txt in place of the report
   follow: Bool,             // also survey the folders outside MIRROR that its links lead to
+  keep: List<Text>,         // exclude no link that this address passes through
 }
 
-Options is cli.Cli { mirror as "MIRROR", base as "--base ADDRESS" }
+Options is cli.Cli {
+  mirror as "MIRROR", base as "--base ADDRESS", keep as "--keep ADDRESS"
+}
 
 data BadCounts { line_number: Int, problem: BadLine }
 
@@ -60,6 +65,14 @@ fn name_outside_links(survey: Survey) {
   for link in survey.scan.outside_links {
     place = survey.address_of(link.path)
     io.print_error("linktraps: not surveyed: {place} leads out of the mirror")
+  }
+}
+
+fn warn_about_idle_keeps(mirror: Mirror, kept: [KeptAddress]) {
+  for each in kept {
+    if each.passes_no_link(mirror) {
+      io.print_error("linktraps: warning: {each.typed} passes through no folder link")
+    }
   }
 }
 
@@ -102,10 +115,12 @@ fn run(options: Options, take base: List<Text>) -> Outcome {
 
   // The warning is given exactly when it's deserved and there's no error, and it comes last.
   claim (warn_about_base called)
-    == (succeeds and any Survey.new(_, _) returned survey { deserves_warning(survey) })
+    == (succeeds and any Survey.new(_, _, _) returned survey { deserves_warning(survey) })
   claim before io.print_error(_) { warn_about_base never returned _ }
 
-  // The counts are opened first, so that a mistyped name doesn't waste a long scan.
+  // The kept addresses are read and the counts are opened first, so that a typing slip doesn't
+  // waste a long scan.
+  kept = read_kept(options.keep, base)
   counts: io.Reader? = if options.counts is some(file) {
     io.reader_or_stdin(file.path())
   } else {
@@ -115,10 +130,11 @@ fn run(options: Options, take base: List<Text>) -> Outcome {
   found = scan(options.mirror.path(), options.follow)
   var traffic = Traffic.new(base)
   if take counts is some(reader) { read_counts(reader, found.mirror, edit traffic) }
+  warn_about_idle_keeps(found.mirror, kept)
 
   // The gaps are named even if a folder is stranded, since its way in may be behind one.
   name_gaps(found.gaps)
-  survey = Survey.new(found, traffic)
+  survey = Survey.new(found, traffic, kept)
   name_outside_links(survey)
   style = Style { has_counts: options.counts is not none, max_addresses: options.top }
   output = if options.robots { robots_txt(survey) } else { report(survey, style) }

@@ -43,6 +43,7 @@ test "a mirror with no loop, and a mirror that isn't there" with scenarios {
     help = run_command("--help").stdout
     expect help.contains("usage") and help.contains("or a link leads out of the mirror")
     expect help.contains("--follow        also survey")
+    expect help.contains("--keep ADDRESS  exclude no link")
   })
 }
 
@@ -466,12 +467,16 @@ fn followed_exclusions(options: Str = "", input: Str = "") -> List<Text> {
     .map(line => "{line.trim()}")
 }
 
-fn expect_followed_rules(paths: [Str], options: Str = "", input: Str = "") {
-  ended = run_command("m --follow --robots{options}", input: input)
+fn expect_rules(paths: [Str], arguments: Str, input: Str = "") {
+  ended = run_command("{arguments} --robots", input: input)
   expect ended.exit_code == 1 and ended.stderr == ""
   lines = ended.stdout.lines().map(line => "{line}")
   expect lines[0] == "User-agent: *"
   expect lines[1..].sorted() == paths.map(path => "Disallow: {path}").sorted()
+}
+
+fn expect_followed_rules(paths: [Str], options: Str = "", input: Str = "") {
+  expect_rules(paths, "m --follow{options}", input)
 }
 
 test "--follow surveys each target once, and nothing beside it" with scenarios {
@@ -652,5 +657,172 @@ test "whatever moves on another disk, the answer is true of the time before or a
 
     expect during == before or during == run_command("m --follow")
     if operation == max_file_operations { expect renamed is none }
+  })
+}
+
+// Returns the addresses of the links that a report excludes.
+fn excluded_by(arguments: Str, input: Str = "") -> List<Text> {
+  ended = run_command(arguments, input: input)
+  expect ended.exit_code == 1 and ended.stderr == ""
+  ended.stdout.lines()
+    .filter_map(line => line.strip_prefix("  Exclude "))
+    .map(line => "{line.cut(' ').0}")
+}
+
+test "--keep spares a little-used link, and adds to no count" with scenarios {
+  input = "9000 /docs/download/v2/app.tar\n12 /latest/manual/faq.html\n"
+  stdout = """
+    Surveyed 4 folders and 3 folder links.
+    Found 1 region where a crawler can go around forever.
+    Exclude 1 link to end every loop that was found.
+    Requests affected: 9,000 of 9,012.
+
+    Region 1: 3 folders and 2 links
+      Endless path: /docs/download/v2/manual/download/v2/manual/...
+      It repeats:   download/v2/manual/
+      Exclude /docs/download/ -> /releases/
+        It affects 9,000 requests for 1 address.
+          9,000  /docs/download/v2/app.tar
+
+    """
+  rules = ["/docs/download/", "/latest/manual/download/", "/releases/v2/manual/download/"]
+  arguments = "m --counts - --keep /latest/manual/"
+  with_mirror(joint_loop, () => {
+    expect run_command(arguments, input: input) == CommandResult { exit_code: 1, stdout }
+    expect_rules(rules, arguments, input)
+    expect_rules(rules, "m --keep /latest/manual/")
+  })
+}
+
+test "a kept address doesn't silence the warning about --base, which stays last" with scenarios {
+  arguments = "m --counts - --keep /latest/manual/"
+  with_mirror(joint_loop, () => {
+    ended = run_command(arguments, input: "40 /docs/faq.html\n")
+    expect ended.exit_code == 1 and ended.stderr == warning_line
+    expect ended.stdout.contains("Exclude /docs/download/ ->")
+    expect ended.stdout.contains("Requests affected: 0 of 40.\n")
+
+    idle = "linktraps: warning: /lates/ passes through no folder link\n"
+    expect run_command("{arguments} --keep /lates/", input: "40 /docs/faq.html\n")
+      == CommandResult { ..ended, stderr: idle + warning_line }
+  })
+}
+
+fn with_ring(scene: fn()) {
+  links = [("a/next", "../b"), ("b/next", "../c"), ("c/next", "../a")]
+  with_disk(["m/a/f", "m/b/f", "m/c/f"], links, scene)
+}
+
+test "the least used link that isn't kept is excluded" with scenarios {
+  (keeps, excluded, affected) = each(
+    ("--keep /a/next", "/b/next/", 5),
+    ("--keep /a/next/next/f", "/c/next/", 9),
+    ("--keep /b/n%65xt/ --keep /a/next/", "/c/next/", 9),
+    ("--keep /a/next/ --keep /b/n%65xt/", "/c/next/", 9),
+  )
+  input = "1 /a/next/f\n5 /b/next/f\n9 /c/next/f\n"
+  with_ring(() => {
+    expect excluded_by("m --counts - {keeps}", input) == [excluded]
+    report = run_command("m --counts - {keeps}", input: input).stdout
+    expect report.contains("Requests affected: {affected} of 15.\n")
+  })
+}
+
+test "a link to another disk can be kept" with scenarios {
+  arguments = "m --follow --base /pub/ --keep /pub/docs/iso/x.iso"
+  rules = ["/pub/iso/doc/", "/pub/iso/help/", "/pub/docs/iso/doc/", "/pub/docs/iso/help/"]
+  with_iso_loop([("iso", "../disk2")], () => {
+    expect excluded_by(arguments) == ["/pub/iso/doc/", "/pub/iso/help/"]
+    expect_rules(rules, arguments)
+  })
+}
+
+test "each kept address that passes through no link gets a warning" with scenarios {
+  stdout = "Surveyed 3 folders and 0 folder links.\nThey make no loop.\n"
+  keeps = "--keep http://example.org/pub/docs/?C=M --keep /pub/gone/"
+  warnings = """
+    linktraps: warning: http://example.org/pub/docs/?C=M passes through no folder link
+    linktraps: warning: /pub/gone/ passes through no folder link
+
+    """
+  with_disk(["m/docs/faq.html", "m/iso/readme", "disk2/x.iso"], [], () => {
+    stderr = "linktraps: warning: /docs/faq.html passes through no folder link\n"
+    expect run_command("m --keep /docs/faq.html") == CommandResult { stdout, stderr }
+    expect run_command("m --counts - --base /pub/ {keeps}", input: "9000 /pub/docs/faq.html\n")
+      == CommandResult { stdout: stdout + "Requests affected: 0 of 9,000.\n", stderr: warnings }
+  })
+}
+
+test "a link that isn't followed can't be kept, and one that's on no loop can" with scenarios {
+  warning = "linktraps: warning: /iso/x.iso passes through no folder link\n"
+  with_mirror(joint_loop + [("iso", "/tmp")], () => {
+    plain = run_command("m")
+    expect run_command("m --keep /latest/app.tar") == plain
+    expect run_command("m --keep /iso/x.iso")
+      == CommandResult { ..plain, stderr: warning + plain.stderr }
+  })
+}
+
+test "an address that's malformed or outside --base is an error" with scenarios {
+  malformed = "linktraps: can't keep docs/faq.html: it isn't an address, such as /latest/manual/\n"
+  outside = "linktraps: can't keep /docs/: it isn't under --base\n"
+  with_disk(["m/docs/faq.html", "m/iso/readme", "disk2/x.iso"], [], () => {
+    expect run_command("m --keep docs/faq.html")
+      == CommandResult { exit_code: 2, stderr: malformed }
+    expect run_command("m --robots --base /pub/ --keep /docs/ --keep /pub/iso/")
+      == CommandResult { exit_code: 2, stderr: outside }
+  })
+}
+
+fn expect_clash(arguments: Str, typed: Str) {
+  stderr =
+    "linktraps: can't keep {typed}: no choice would then end every loop and reach every folder\n"
+  for form in ["", " --robots"] {
+    expect run_command("{arguments} --keep {typed}{form}") == CommandResult { exit_code: 2, stderr }
+  }
+}
+
+test "addresses that keep a whole loop are refused" with scenarios {
+  stderr = "linktraps: can't keep /c/next: with the addresses before it, no choice would end every loop and reach every folder\n"
+  with_ring(() => {
+    expect_clash("m", "/a/next/next/next/")
+    expect run_command("m --keep /a/next/next --keep /c/next --keep /b/next")
+      == CommandResult { exit_code: 2, stderr }
+  })
+}
+
+test "a link to its own folder or to one above can't be kept" with scenarios {
+  with_mirror([("docs/up", each(".", "..", "../.."))], () => expect_clash("m", "/docs/up/x"))
+}
+
+test "a link to an unsurveyed folder above it can't be kept" with scenarios {
+  with_parent_link("..", () => expect_clash("m --follow", "/debian/parent/private/f"))
+}
+
+test "an address that would cost a folder its last way in is refused" with scenarios {
+  with_disk(["m/f", "d1/x/f", "d2/f"], stranding[..] + [("d", "../d2")], () => {
+    expect_clash("m --follow", "/a/b/f")
+    expect excluded_by("m --follow --keep /a/f --keep /d/c/") == ["/a/b/"]
+  })
+}
+
+test "a folder that's stranded anyway is named, whatever is kept" with scenarios {
+  with_disk(["m/f", "d1/x/f", "d2/f"], stranding, () => {
+    expect run_command("m --follow --keep /a/b/c/x") == run_command("m --follow")
+  })
+}
+
+test "a request that turns sideways after a link above counts for that link alone" with scenarios {
+  links = [
+    ("debian", "../data/debian"),
+    ("ubuntu", "../data/ubuntu"),
+    ("../data/debian/parent", ".."),
+    ("../data/ubuntu/self", "."),
+  ]
+  with_disk(["m/f", "data/debian/f", "data/ubuntu/f"], links, () => {
+    report = run_command("m --follow --counts -", input: "7 /debian/parent/ubuntu/self/\n").stdout
+    expect report.contains("Requests affected: 7 of 7.\n")
+    expect report.contains("/data/debian/parent\n    It affects 7 requests")
+    expect report.contains("/data/ubuntu/self\n    It affects no requests.")
   })
 }

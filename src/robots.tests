@@ -4,7 +4,7 @@ import ./scan { Scan }
 import ./traffic { Traffic }
 
 fn survey_of(take mirror: Mirror, base: List<Text> = []) -> Survey {
-  Survey.new(Scan { mirror }, Traffic.new(base))
+  Survey.new(Scan { mirror }, Traffic.new(base), [])
 }
 
 test "a link is hidden under each of its addresses, in both spellings" {

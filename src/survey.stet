@@ -1,15 +1,18 @@
 // All that a survey finds out about a mirror.
 import ./address
 import ./choose { choose }
+import ./keep { KeptAddress, first_clash, kept_links }
 import ./promises { has_a_choice, has_loop, keeps_promises, none_excluded }
 import ./regions { Region, covers_every_loop, exclusions_are_in_regions, find_regions }
 import ./scan { Scan }
 import ./shown_ways { shown_ways }
+import ./stranded { TooMuchKept }
 import ./traffic { Traffic }
 
 pub type Survey {
   pub readonly scan: Scan,
   pub readonly traffic: Traffic,
+  pub readonly kept: List<KeptAddress>,
   pub readonly regions: List<Region>,
   pub readonly is_excluded: List<Bool>,  // for each edge
   last_edges: List<Size?>,               // of the way by which each folder is shown
@@ -26,16 +29,24 @@ pub type Survey {
     }
   }
 
-pub fn Survey.new(take scan: Scan, take traffic: Traffic) -> Survey {
-  claim fails == not has_a_choice(scan.mirror, scan.mirror.no_edges())
+pub fn Survey.new(take scan: Scan, take traffic: Traffic, take kept: List<KeptAddress>) -> Survey {
+  claim fails == not has_a_choice(scan.mirror, kept_links(scan.mirror, kept))
 
   regions = find_regions(scan.mirror)
-  is_excluded = choose(scan.mirror, regions, traffic.counts(scan.mirror), scan.mirror.no_edges())
+  is_kept = kept_links(scan.mirror, kept)
+  is_excluded = choose(
+    scan.mirror,
+    regions,
+    traffic.counts(scan.mirror),
+    is_kept,
+  ) catch TooMuchKept {} {
+    fail first_clash(scan.mirror, kept)
+  }
 
   // An exclusion is on a loop, and so it's in a region.
   proof exclusions_are_in_regions(scan.mirror, regions, is_excluded)
   last_edges = shown_ways(scan.mirror, is_excluded)
-  Survey { scan, traffic, regions, is_excluded, last_edges }
+  Survey { scan, traffic, kept, regions, is_excluded, last_edges }
 }
 
 // The address of the folder at these names below the top of the mirror.
