@@ -19,7 +19,8 @@ pub data CantKeep { typed: Text, problem: Problem }
 
 CantKeep is Shown {
   fn text(self) -> LogLine {
-    "can't keep {system.unquoted_line(@typed)}: {@problem.message}"
+    heading = system.unquoted_line("can't keep {@typed}")
+    "{heading}: {@problem.message}"
   }
 }
 

@@ -71,7 +71,8 @@ fn name_outside_links(survey: Survey) {
 fn warn_about_idle_keeps(mirror: Mirror, kept: [KeptAddress]) {
   for each in kept {
     if each.passes_no_link(mirror) {
-      io.print_error("linktraps: warning: {each.typed} passes through no folder link")
+      warning = system.unquoted_line("warning: {each.typed} passes through no folder link")
+      io.print_error("linktraps: {warning}")
     }
   }
 }

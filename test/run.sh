@@ -40,6 +40,15 @@ ln -s . trick/self
 expect_exit 3 "$PROGRAM" trick
 if grep -q '^They make no loop' out; then echo "a name forged a line"; exit 1; fi
 
+# A kept address is read byte for byte, and can't add a line to a message.
+mkdir bytes
+stray=$(printf '\377')
+ln -s . "bytes/$stray"
+expect_exit 2 "$PROGRAM" bytes --keep "/$stray/"
+expect_text err 'no choice would then end every loop'
+expect_exit 1 "$PROGRAM" bytes --keep "/$forged"
+[ "$(wc -l < err)" = 1 ] || { echo "an address forged a line"; exit 1; }
+
 expect_exit 2 "$PROGRAM" missing
 expect_text err 'no such file or folder'
 
