@@ -1,5 +1,5 @@
 #!/usr/bin/env python3
-# Checks --follow on random webs of disks, against a slow model that's written from the rules alone.
+# Checks --follow and --keep on random webs of disks, against a slow model that's written from the rules alone.
 import collections, itertools, os, random, re, subprocess
 from os.path import dirname, realpath
 from urllib.parse import quote, unquote_to_bytes
@@ -164,17 +164,67 @@ def check_rules(model, text, excluded):
     assert agent == "User-agent: *" and sorted(lines) == (sorted(rules) or ["Disallow:"]), text
 
 
+def survey(model, requests, keeps):
+    counts = "".join(f"{count} {path}\n" for path, _, count in requests)
+    command = [os.environ["PROGRAM"], model.root, "--follow", "--counts", "-"]
+    command += [word for path, _ in keeps for word in ["--keep", path]]
+    return [
+        subprocess.run(command + more, input=counts, capture_output=True, encoding="utf-8", timeout=60)
+        for more in [[], ["--robots"]]
+    ]
+
+
+def harm(choice, requests):
+    return sum(count * len(links & choice) for _, links, count in requests), len(choice)
+
+
+# `warnings` are those about kept addresses. Returns the excluded links.
+def check_answer(model, allowed, requests, report, rules, warnings=""):
+    loops = model.has_loop(set())
+    warns = loops and bool(requests) and not any(links for _, links, _ in requests)
+    for run in report, rules:
+        assert run.returncode == loops and run.stderr.startswith(warnings), run
+        rest = run.stderr.removeprefix(warnings)
+        assert rest.count("\n") == rest.count("--base") == warns, run
+    excluded = check_report(model, report.stdout, requests)
+    check_rules(model, rules.stdout, excluded)
+    assert all(model.has_loop(excluded - {link}) for link in excluded), "a link is excluded for nothing"
+    if len(set.union(*allowed) - set.intersection(*allowed)) <= 12:
+        least = min(harm(choice, requests) for choice in allowed)
+        assert harm(excluded, requests) == least, "another choice does less harm"
+    return excluded
+
+
+# Each of `keeps` is an address and the links that it passes through.
+def check_keeps(model, allowed, requests, keeps, usually_excluded):
+    sparing = lambda keeps: [choice for choice in allowed if not any(choice & links for _, links in keeps)]
+    idle = [path for path, links in keeps if not links]
+    warnings = "".join(f"linktraps: warning: {path} passes through no folder link\n" for path in idle)
+    report, rules = survey(model, requests, keeps)
+    backward = survey(model, requests, keeps[::-1])
+    assert [run.stdout for run in backward] == [report.stdout, rules.stdout], "the order mattered"
+
+    seen["a refusal to keep"] += not sparing(keeps)
+    if not sparing(keeps):
+        named = next(keep for at, keep in enumerate(keeps) if not sparing(keeps[: at + 1]))
+        start = f"{warnings}linktraps: can't keep {named[0]}: {'with the' if sparing([named]) else 'no choice'}"
+        for run in report, rules:
+            assert (run.returncode, run.stdout) == (2, "") and run.stderr.startswith(start), run
+        return
+
+    excluded = check_answer(model, sparing(keeps), requests, report, rules, warnings)
+    hidden = tuple(re.findall(r"Disallow: (\S+)", rules.stdout))
+    for path, links in keeps:
+        assert not links & excluded and not path.startswith(hidden), "a kept address is hidden"
+    seen["a kept link that would have gone"] += any(links & usually_excluded for _, links in keeps)
+
+
 def check(seed):
     rng, here = random.Random(seed), realpath(b"%d" % seed)
     make_disks(rng, here)
     model = Model(here + b"/m")
     requests = [model.wander(rng) for _ in range(rng.randrange(12))]
-    counts = "".join(f"{count} {path}\n" for path, _, count in requests)
-    command = [os.environ["PROGRAM"], model.root, "--follow", "--counts", "-"]
-    report, rules = (
-        subprocess.run(command + more, input=counts, capture_output=True, encoding="utf-8", timeout=60)
-        for more in [[], ["--robots"]]
-    )
+    report, rules = survey(model, requests, [])
 
     choices = model.choices()
     allowed = [choice for choice in choices if set(model.ways(choice)) == model.folders]
@@ -182,22 +232,20 @@ def check(seed):
     if not allowed:
         return check_refusal(model, choices, report, rules)
 
-    loops = model.has_loop(set())
-    warns = loops and bool(requests) and not any(links for _, links, _ in requests)
-    for run in report, rules:
-        assert run.returncode == loops and run.stderr.count("\n") == run.stderr.count("--base") == warns, run
-    excluded = check_report(model, report.stdout, requests)
-    check_rules(model, rules.stdout, excluded)
-    harm = lambda choice: (sum(count * len(links & choice) for _, links, count in requests), len(choice))
-    assert all(model.has_loop(excluded - {link}) for link in excluded), "a link is excluded for nothing"
-    if len(set.union(*allowed) - set.intersection(*allowed)) <= 12:
-        assert harm(excluded) == min(map(harm, allowed)), "another choice does less harm"
+    excluded = check_answer(model, allowed, requests, report, rules)
 
-    seen["a way in that costs something to keep"] += harm(excluded) > min(map(harm, choices))
+    # Most random addresses go around a loop, so these are mostly ones that another choice spares.
+    spared_by = rng.choice([choice for choice in allowed if excluded - choice] or allowed)
+    walks = [model.wander(rng)[:2] for _ in range(20)]
+    keeps = [(path, links) for path, links in walks if not links & spared_by or rng.random() < 0.05]
+    check_keeps(model, allowed, requests, keeps, excluded)
+
+    least = min(harm(choice, requests) for choice in choices)
+    seen["a way in that costs something to keep"] += harm(excluded, requests) > least
     seen["an excluded link to an outside top"] += any(model.edges[link].end in model.tops for link in excluded)
     seen["a folder above it"] += "a folder above it" in report.stdout
     seen["a folder above the mirror"] += "a folder above the mirror" in report.stdout
-    seen["no loop"] += bool(model.tops) and not loops
+    seen["no loop"] += bool(model.tops) and not model.has_loop(set())
 
 
 seen = collections.Counter()
