@@ -1,9 +1,9 @@
 // The addresses that the maintainer keeps open, and the links that they pass through.
 import system
 import ./address
-import ./mirror { Mirror }
+import ./mirror { Edge, Mirror, has_distinct_names }
 import ./stranded { leaves_no_choice }
-import ./traffic { links_crossed }
+import ./traffic { links_crossed, passes_through }
 
 // `names` are those below the base.
 pub data KeptAddress { typed: Text, names: List<Text> }
@@ -37,9 +37,18 @@ pub fn KeptAddress.passes_no_link(self, mirror: Mirror) -> Bool {
   links_crossed(mirror, @names).is_empty()
 }
 
+pub spec fn is_on_a_kept_address(kept: [KeptAddress], edges: [Edge], edge: Int) -> Bool {
+  any each in kept { passes_through(each.names, edges, edge) }
+}
+
 // Returns whether each edge is a link that one of the addresses passes through.
 pub fn kept_links(mirror: Mirror, kept: [KeptAddress]) -> List<Bool> {
   claim result.size == mirror.edges.size
+  claim if has_distinct_names(mirror.edges) {
+    every at, edge in mirror.edges {
+      result[at] == (edge.kind is not :subfolder and is_on_a_kept_address(kept, mirror.edges, at))
+    }
+  }
 
   var is_kept = mirror.no_edges()
   for each in kept {
@@ -47,6 +56,13 @@ pub fn kept_links(mirror: Mirror, kept: [KeptAddress]) -> List<Bool> {
   }
 
   is_kept
+}
+
+// Neither the order of the addresses nor a repeat changes which links are kept.
+pub proof fn order_is_ignored(mirror: Mirror, a: List<KeptAddress>, b: List<KeptAddress>) {
+  require has_distinct_names(mirror.edges)
+  require a.all(each => b.has(each)), b.all(each => a.has(each))
+  claim kept_links(mirror, a) == kept_links(mirror, b)
 }
 
 // Names the first address that leaves no choice. All of them together have to leave none.

@@ -4,7 +4,7 @@ import cli
 import io
 import system
 import ./address
-import ./keep { KeptAddress, read_kept }
+import ./keep { KeptAddress, kept_links, read_kept }
 import ./mirror { Mirror }
 import ./promises { has_a_choice, has_loop, none_excluded }
 import ./report { Style, report }
@@ -109,9 +109,23 @@ fn run(options: Options, take base: List<Text>) -> Outcome {
     any scan(_, _) returned found { identical(shown.scan, found) }
   }
 
+  // And for the addresses that were to be kept.
+  claim before read_kept(arguments, _) { arguments == options.keep }
+  claim before scan(_, _) { read_kept(_, _) returned _ }
+  claim before robots_txt(shown) {
+    any read_kept(_, _) returned kept { shown.kept == kept }
+  }
+
+  claim before report(shown, _) {
+    any read_kept(_, _) returned kept { shown.kept == kept }
+  }
+
   // If no choice would do, there's no output at all.
   claim every scan(_, _) returned found {
-    has_a_choice(found.mirror, found.mirror.no_edges()) or (fails and io.printed() == "".bytes)
+    every read_kept(_, _) returned kept {
+      has_a_choice(found.mirror, kept_links(found.mirror, kept))
+        or (fails and io.printed() == "".bytes)
+    }
   }
 
   // The warning is given exactly when it's deserved and there's no error, and it comes last.
@@ -162,7 +176,9 @@ fn main() -> u8 {
 
   // If no choice would do, it ends with 2.
   claim every scan(_, _) returned found {
-    has_a_choice(found.mirror, found.mirror.no_edges()) or result == 2
+    every read_kept(_, _) returned kept {
+      has_a_choice(found.mirror, kept_links(found.mirror, kept)) or result == 2
+    }
   }
 
   // Unless it ends in an error, a survey gives 3 exactly when it's incomplete.

@@ -66,6 +66,12 @@ fn passes_check(mirror: Mirror, is_kept: [Bool], is_entered: [Bool]) -> Bool {
 
   var is_held_back = List.filled(mirror.folder_count(), false)
   for at, edge in mirror.edges {
+    invariant is_held_back.size == is_entered.size and every folder in 0..is_entered.size {
+      if is_held_back[folder] {
+        waits_for_a_leftover(mirror.edges, is_kept, is_entered, folder, at)
+      }
+    }
+
     if not is_entered[edge.from] and (is_kept[at] or not edge.is_link()) {
       is_held_back[edge.to] = true
     }

@@ -1,7 +1,8 @@
 // All that a survey finds out about a mirror.
 import ./address
 import ./choose { choose }
-import ./keep { KeptAddress, first_clash, kept_links }
+import ./keep { KeptAddress, first_clash, is_on_a_kept_address, kept_links }
+import ./mirror { has_distinct_names }
 import ./promises { has_a_choice, has_loop, keeps_promises, none_excluded }
 import ./regions { Region, covers_every_loop, exclusions_are_in_regions, find_regions }
 import ./scan { Scan }
@@ -20,6 +21,13 @@ pub type Survey {
   // So no output can be made from exclusions that break a promise.
   claim keeps_promises(@scan.mirror, @is_excluded)
 
+  // Nor from any that a kept address passes through.
+  claim if has_distinct_names(@scan.mirror.edges) {
+    every link in 0..@is_excluded.size {
+      not (@is_excluded[link] and is_on_a_kept_address(@kept, @scan.mirror.edges, link))
+    }
+  }
+
   // Nor from regions that leave out a loop or an exclusion.
   claim covers_every_loop(@regions, @scan.mirror.edges)
   claim (@regions.size > 0) == has_loop(@scan.mirror.edges, none_excluded(@scan.mirror.edges))
@@ -31,6 +39,16 @@ pub type Survey {
 
 pub fn Survey.new(take scan: Scan, take traffic: Traffic, take kept: List<KeptAddress>) -> Survey {
   claim fails == not has_a_choice(scan.mirror, kept_links(scan.mirror, kept))
+
+  // The choice knows which links are kept, and nothing else of the addresses, such as their order.
+  claim if succeeds {
+    result.is_excluded == choose(
+      scan.mirror,
+      result.regions,
+      traffic.counts(scan.mirror),
+      kept_links(scan.mirror, kept),
+    )
+  }
 
   regions = find_regions(scan.mirror)
   is_kept = kept_links(scan.mirror, kept)

@@ -102,7 +102,7 @@ spec fn begins_with(names: [[u8]], edges: [Edge], walk: [Int]) -> Bool {
     ).is_prefix_of(names)
 }
 
-spec fn passes_through(names: [[u8]], edges: [Edge], edge: Int) -> Bool {
+pub spec fn passes_through(names: [[u8]], edges: [Edge], edge: Int) -> Bool {
   any walk: Walk {
     begins_with(names, edges, walk.edges) and walk.edges[walk.edges.size - 1] == edge
   }
