@@ -60,7 +60,6 @@ proof fn prefix_has_same_names(short: [[u8]], a: Start, long: [[u8]], b: Start, 
   if short.size > 0 {
     asked_first(short, a)
     prove asked_for(short, a)[1 + spelled_name(short[0], first_spelling(a)).size] == '/'
-    prove long.size > 0
     names_read_back(short[0], first_spelling(a))
     names_read_back(long[0], first_spelling(b))
     first_segments_match(
