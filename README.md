@@ -50,6 +50,7 @@ Disallow: /latest/manual/
 | `--top N` | How many addresses to show for each exclusion. The default is 5 |
 | `--robots` | Print rules for robots.txt in place of the report |
 | `--follow` | Also survey the folders outside the mirror that its links lead to |
+| `--keep ADDRESS` | Exclude no link that this address passes through. It may be given many times |
 
 It exits with 0 if there's no loop, 1 if there is, 2 on an error, and 3 if the survey is incomplete,
 whether or not it found loops. That's when part of the mirror couldn't be read, its links kept
@@ -59,6 +60,26 @@ resolves inside don't lead out. Run it as the web server's user, so that it sees
 
 If the counts have requests and a link is excluded, but no request passes through any surveyed folder
 link, the last line on standard error warns you to check `--base`.
+
+## Keeping an address open
+
+Suppose that your install guide sends people to /latest/manual/, and few go there. With the mirror
+above, this keeps `latest` and `manual`, and excludes /docs/download/ in their place:
+
+```sh
+linktraps mirror --counts counts.txt --keep /latest/manual/
+```
+
+The address is read like one in the counts, so it includes `--base`, and may name a folder or a file.
+Every surveyed folder link that it passes through is kept, and the exclusions are chosen among the
+others. Links below it aren't kept. It isn't a request, so it adds to no count, and doesn't silence the
+warning about `--base`.
+
+An address that passes through no surveyed folder link changes nothing, and gets a warning in case
+it's a typing slip. One that's malformed or outside `--base` is an error: nothing is printed on
+standard output, the exit code is 2, and the message begins `linktraps: can't keep ADDRESS`. The same
+happens if the kept links leave no way to end every loop and reach every folder. That's so with
+`--keep /latest/manual/download/`, which keeps the whole loop, or with a link to a folder above itself.
 
 ## Links onto other disks
 
@@ -114,6 +135,8 @@ what's behind those links. An unreadable place outside is named by its real path
   200,000 random links took 30 s, and a region's time can grow with the square of its links.
   A web root of 5,000 links to small folders took 0.14 s with `--follow`, against 0.09 s with the
   folders inside it.
+- A hundred kept addresses added no time on 200,000 folders. Time can grow with the square of those in
+  one region: on the hardest shape that was tried, 5,000 added 0.4 s, and 50,000 added 38 s.
 
 ## How sure it is
 
@@ -125,7 +148,7 @@ they pass only if:
 - no loop remains,
 - every surveyed folder, on any disk, can still be reached from the top, and so can the files in it,
   if the server lists them all,
-- only symbolic links are excluded,
+- only symbolic links are excluded, and none that's kept,
 - restoring any one of them brings a loop back,
 - every link to an unsurveyed folder above is excluded, so a crawler stays in what was read, and
 - each loop lies within a region, and each region's example is a real loop through one of its links.
@@ -134,8 +157,8 @@ The program would stop with a panic sooner than print what failed. That it alway
 that passes is only tested, and so is that two regions are never shown as one.
 
 A refusal is checked on every run too (src/stranded.stet). It's proved that a survey is refused only
-if no choice ends every loop and reaches every folder, and that where there's no such choice, it
-prints nothing and exits with 2. Which folder it names is only tested.
+if no choice spares the kept links, ends every loop and reaches every folder, and that where there's
+no such choice, it prints nothing and exits with 2. Which folder or address it names is only tested.
 
 **Proved:**
 - **The exit code** (src/main.stet). A survey ends with 0 or 1 only if the scan met nothing that it
@@ -160,24 +183,29 @@ prints nothing and exits with 2. Which folder it names is only tested.
   for each exclusion, and the number affected, are worked out from exactly those. Reading the lines,
   matching `--base`, merging the spellings of an address, and ranking and printing the results are
   only tested.
+- **The kept links** (src/keep.stet, src/survey.stet). Once the `--keep` options have been read as
+  addresses, the kept links are exactly those that they pass through, in whatever order they come.
+  The choice is told nothing else about them. With the check above, no survey that's printed excludes
+  a link that a kept address passes through. Reading the addresses, matching `--base`, and the errors
+  and warnings about them are only tested.
 - **The warning about `--base`** (src/main.stet). It's given exactly when the counts add up to more
   than 0, a link is excluded, no request was counted for any link and there's no error. The claims on
   the exit code and the output hold with it or without. Its wording is only tested.
 
-The proofs that nothing else is hidden and that requests are counted rightly suppose that no folder
-has two entries with the same name.
+The proofs that nothing else is hidden, that requests are counted rightly and that the right links
+are kept suppose that no folder has two entries with the same name.
 
 **Only tested:**
 - All that's marked so above. On 600 random real trees, test/random_trees.py compares the report with
   an independent model, and crawls the tree by its robots.txt. One test has wget crawl a served
   mirror with and without the rules. On 800 random webs of real folders, test/random_disks.py compares
-  `--follow` with a model that tries every choice.
+  `--follow` and `--keep` with a model that tries every choice.
 - That `--follow` changes no answer when no link leads out.
 - That a folder or a link which moves during the survey can't hide a loop. That's tried for one move,
   before each disk call in turn.
 - That the excluded links are little used. For a region with up to 12 links to choose among, the
-  choice is the best there is that leaves a way in. A larger one gets a heuristic, which may miss the
-  best.
+  choice is the best there is that leaves a way in and spares the kept links. A larger one gets a
+  heuristic, which may miss the best.
 
 **Not tested:** mount points. Permissions and moves are tested on a simulated disk alone.
 

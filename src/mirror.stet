@@ -154,7 +154,8 @@ pub fn Mirror.path_of(self, edge: Int) -> List<Text> {
 }
 
 // Whether an edge can be what first brings a crawler to a folder, once there's no loop. A subfolder
-// has to come after its parent, so a link is an entrance only to the top of a tree.
+// has to come after its parent, so a link is an entrance only to the top of a tree. This
+// supposes that no link is kept, and entrances.stet allows for those that are.
 pub fn Mirror.is_entrance(self, edge: Int) -> Bool {
   not @edges[edge].is_link() or @parent_edges[@edges[edge].to] is none
 }
