@@ -24,9 +24,9 @@
 9. The warning to check `--base` is given exactly when the counts add up to more than 0, a link is
    excluded, no request passes through any surveyed folder link, excluded or not, and the run doesn't
    end with 2. It's the last line on standard error, and changes no answer.
-10. A survey is refused, with 2 and nothing on standard output, exactly when no choice both ends
-    every loop and leaves a way in to every folder. A choice is among the links that aren't kept.
-    That can only happen with `--follow` or `--keep`.
+10. A survey is refused, with 2 and nothing on standard output, exactly when no choice among the
+    links that aren't kept both ends every loop and leaves a way in to every folder. That can only
+    happen with `--follow` or `--keep`.
 11. When no link leads out, `--follow` makes no difference to any answer.
 12. No report or robots.txt that's printed excludes a link that a kept address passes through.
 13. The order of the `--keep` options never changes which links are excluded.
