@@ -140,69 +140,65 @@ what's behind those links. An unreadable place outside is named by its real path
 
 ## How sure it is
 
-Every proof is about the graph that the scan made. That it matches the disk is only tested.
+The proofs are about the folders and links that the survey found, and suppose that no folder has two
+entries with the same name. That these match the disk is only tested. The proofs don't follow an
+address where the survey didn't go. So without `--follow`, one that leaves the mirror and comes back
+in gets no rule in robots.txt, and doesn't keep or count for the links after that.
 
-**Checked on every run, by checks that are proved.** Before anything is printed, the exclusions and
-the regions are checked against the graph. It's proved (src/promises.stet, src/regions.stet) that
-they pass only if:
+**Checked on every run, by checks that are proved** (src/promises.stet, src/regions.stet). A report or
+robots.txt is printed only if:
 - no loop remains,
 - every surveyed folder, on any disk, can still be reached from the top, and so can the files in it,
   if the server lists them all,
 - only symbolic links are excluded, and none that's kept,
 - restoring any one of them brings a loop back,
-- every link to an unsurveyed folder above is excluded, so a crawler stays in what was read, and
+- every link to an unsurveyed folder above itself or the mirror is excluded, and
 - each loop lies within a region, and each region's example is a real loop through one of its links.
 
-The program would stop with a panic sooner than print what failed. That it always finds something
-that passes is only tested, and so is that two regions are never shown as one.
+A refusal is checked too (src/stranded.stet). It says that there's no choice only if none spares the
+kept links, ends every loop and reaches every folder. It then prints nothing on standard output, and
+exits with 2.
 
-A refusal is checked on every run too (src/stranded.stet). It's proved that a survey is refused only
-if no choice spares the kept links, ends every loop and reaches every folder, and that where there's
-no such choice, it prints nothing and exits with 2. Which folder or address it names is only tested.
+If a check failed, the program would stop with a panic. That this never happens is only tested. So are
+which folder or address a refusal names, and that two regions are never shown as one.
 
 **Proved:**
-- **The exit code** (src/main.stet). A survey ends with 0 or 1 only if the scan met nothing that it
-  couldn't read and left no link out of the mirror unfollowed, and then with 1 exactly when there's a
-  loop. Unless there's an error, it ends with 3 exactly when the scan met either. That the scan
-  notices them all is only tested, by failing each of its disk calls in turn and on random trees with
-  a second disk. So are what the summary and standard error say of them, and that `--follow` reads
-  just the right folders.
+- **The exit code** (src/main.stet). A survey ends with 0 or 1 only if it noticed nothing that it
+  couldn't read and no unfollowed link out of the mirror, and then with 1 exactly when it found a
+  loop. Unless there's an error, it ends with 3 exactly when it noticed either. That it notices them
+  all is only tested, by failing each of its disk calls in turn and on random trees with a second
+  disk. So are what the summary and standard error say of them, and that `--follow` reads just the
+  right folders.
 - **The robots.txt rules** (src/robots.stet, src/crawler.stet), as they're printed. Each address that
   still leads to an excluded link has a rule, and there's no other rule. So a crawler that obeys them
   never comes back to a folder on its own path, wherever it starts, and they hide no folder or file
   that it reaches without an excluded link. No name can put a wildcard or a new line in a rule, and
-  the text is at most 500 KiB. This covers two spellings, `c++(1)` and `c%2B%2B%281%29`, of which the
-  starting address may use one and the server's listings the other. A third, such as `c++%281%29`,
-  isn't covered. Reading `--base`, which punctuation each spelling escapes, the comments above the
-  rules, and that rules which fit are never refused are only tested.
+  the text is at most 500 KiB. This covers only the two spellings under "Limits", even if the starting
+  address uses one and the server's listings the other. Which punctuation each spelling escapes, the
+  comments above the rules, and that rules which fit are never refused are only tested.
 - **The report leaves out no region and no exclusion** (src/report.stet). What their lines say,
   including the address by which a folder or an endless path is shown and where a link is stored, is
   only tested. So are the list of what was followed, and that no other link is listed.
-- **The requests** (src/traffic.stet). Once a line of the counts has been read as an address, it
-  counts once for each link that it passes through, and for no other. The total and the addresses
-  for each exclusion, and the number affected, are worked out from exactly those. Reading the lines,
-  matching `--base`, merging the spellings of an address, and ranking and printing the results are
-  only tested.
-- **The kept links** (src/keep.stet, src/survey.stet). Once the `--keep` options have been read as
-  addresses, the kept links are exactly those that they pass through, in whatever order they come.
-  The choice is told nothing else about them. With the check above, no survey that's printed excludes
-  a link that a kept address passes through. Reading the addresses, matching `--base`, and the errors
-  and warnings about them are only tested.
+- **The requests for each link** (src/traffic.stet). A request counts once for each link that it
+  passes through, and for no other. Which addresses are listed under an exclusion, both numbers in
+  "Requests affected", and that the counts reach the report unchanged are only tested.
+- **The kept links** (src/keep.stet, src/survey.stet). They're exactly those that the `--keep`
+  addresses pass through, and the order of the addresses doesn't change what's excluded. With the check
+  above, no report or robots.txt excludes one. The errors and warnings about `--keep` are only tested.
 - **The warning about `--base`** (src/main.stet). It's given exactly when the counts add up to more
-  than 0, a link is excluded, no request was counted for any link and there's no error. The claims on
-  the exit code and the output hold with it or without. Its wording is only tested.
-
-The proofs that nothing else is hidden, that requests are counted rightly and that the right links
-are kept suppose that no folder has two entries with the same name.
+  than 0, a link is excluded, no request was counted for any link and there's no error. Its wording is
+  only tested.
 
 **Only tested:**
+- Reading the counts, `--keep` and `--base`, and telling whether an address is under the base. The
+  proofs start from what was read.
 - All that's marked so above. On 600 random real trees, test/random_trees.py compares the report with
   an independent model, and crawls the tree by its robots.txt. One test has wget crawl a served
   mirror with and without the rules. On 800 random webs of real folders, test/random_disks.py compares
   `--follow` and `--keep` with a model that tries every choice.
 - That `--follow` changes no answer when no link leads out.
-- That a folder or a link which moves during the survey can't hide a loop. That's tried for one move,
-  before each disk call in turn.
+- That one move of a folder or a link during the survey can't hide a loop. That's tried before each
+  disk call in turn. Two moves can hide one, with no warning (REVIEWS.md).
 - That the excluded links are little used. For a region with up to 12 links to choose among, the
   choice is the best there is that leaves a way in and spares the kept links. A larger one gets a
   heuristic, which may miss the best.
