@@ -76,3 +76,75 @@ Each was seen, and may be as you want it. README.md or NOTES.md names all but th
 - **Time and size can grow with the square.** One region of 200,000 links took 40 s. With `--follow`, a
   chain of 20,000 outside folders, each reached by a link in the one before, took 112 s, and its report
   was 5 GB of long addresses.
+
+## 2027-01-09, second review, at 47fedc3
+
+The code is as above, and this looked where that review didn't. Two more bugs. Both end with exit 3,
+so neither is silent, and neither contradicts a claim.
+
+### What was tried
+- Real permissions, as root without its power to override them: folders of mode 0, 100 and 400 in the
+  mirror, above it and on followed disks.
+- 22 kinds of error, injected by strace into each of four system calls, and as few as 8 open files.
+  All gave 2, 3 or the full answer, except that EINVAL from a link's `stat` is taken for a broken link.
+- 46,000 random real trees with up to 35 links and `--follow`, against an exact search, with and
+  without `--keep`. No panic or wrong refusal. With up to 12 links left, counting those on no loop,
+  the choice was always the best. With more, 4% missed it, at worst by three times the requests.
+- The same trees against the build before the ticket. Without `--keep`, every answer was the same.
+- Seven shapes of real mirrors (snapshots, hubs, tags, many disks) with up to 120,000 links: 8 s at
+  worst. A trapped crawler's log of 3 million addresses took 14 s and 1.8 GB.
+- A mirror named by `link/..`, or by a link that's switched during the survey (1,500 runs), chains of
+  39 to 41 links, names that end in ` (deleted)`, and closed standard input and error.
+- Not tried: bind mounts, since this machine's rules allow no mounts.
+
+### Bug 3: a kept link is excluded if the address goes through a folder that can't be listed
+```sh
+mkdir -p m/releases/v2 m/docs m/faq
+ln -s releases/v2 m/latest
+ln -s ../../docs m/releases/v2/manual
+ln -s ../faq m/docs/help
+ln -s ../docs m/faq/docs
+chmod 111 m/releases    # visitors can pass through it, but not list it
+echo '5 /faq/docs/f' > counts
+linktraps m --counts counts --keep /latest/manual/help/
+```
+Run it as an ordinary user, or as root after
+`setpriv --bounding-set=-dac_override,-dac_read_search --inh-caps=-all`.
+
+**The right answer** excludes /faq/docs/, as it does when `releases` can be listed, or else refuses.
+The address works for that user, and passes through /docs/help/, which was surveyed. The ticket and
+rule 12 say that no report or robots.txt excludes such a link, and make no exception for exit 3.
+
+**The program** printed `Exclude /docs/help/ -> /faq/`, with or without `--follow`, and with `--robots`
+it gave `Disallow: /docs/help/`. It named `m/releases` as unreadable, but also said two untrue things:
+that the address `passes through no folder link`, and `"m/latest": it has changed since it was read`.
+Nothing had changed. Any link to a folder below such a one gets that message, even without `--keep`.
+
+### Bug 4: replacing a file loses a loop, in a mirror over 64 folders deep
+```bash
+deep=m/pub/old/$(seq -s/ 70)
+for i in {1..300}; do mkdir -p $deep/$i; (cd $deep/$i; mkdir {1..333}); done
+mkdir m/pub/z; ln -s . m/pub/z/self
+linktraps m    # exits with 1, here in 1.2 s
+for i in {1..60}; do date > m/pub/.new; mv m/pub/.new m/pub/TIME; sleep 0.25; done &
+linktraps m
+```
+A mirror can be that deep if it was itself copied by a crawler that went around a loop.
+
+**The right answer** is exit 1 with the loop, both times. Only a file changes, and NOTES.md says that
+changes to files don't count.
+
+**The program** said `not surveyed: "m/pub": it's busy`, found `0 folder links`, and exited with 3, in
+six runs of six. With `--robots` it gave no rule. It answers rightly with 50 in place of 70. One
+chain of empty folders, 65 deep among shallow ones, gave exit 3 as well.
+
+### For the owner to decide
+Each was seen, and may be as you want it.
+- **Bug 2's miss also happens without `--keep`.** In its script, put `ln -s .. m/docs/home` in place of
+  `download`, and drop `--keep`. `home` has to go, and the nine `manual` links are then on no loop, but
+  1,300 requests are affected where 700 would do. NOTES.md doesn't say if such links count toward the 12.
+- **`--follow` can exclude the only way that a crawler has to a folder,** if its parent can't be
+  listed. With `m/o -> ../d`, `m/docs/y -> ../../d/x/y`, a link back to `docs`, and `d/x` of mode 100,
+  it excluded /docs/y/. Rule 2 counts `y` as reachable, though here the survey knows that `x` is closed.
+- **Counts whose lines end in CR alone are read as one line.** Only the first count is used.
+- **`Stored at` shows each byte that isn't UTF-8 as `�`,** so two links can be given the same path.
