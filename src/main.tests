@@ -44,6 +44,7 @@ test "a mirror with no loop, and a mirror that isn't there" with scenarios {
     expect help.contains("usage") and help.contains("or a link leads out of the mirror")
     expect help.contains("--follow        also survey")
     expect help.contains("--keep ADDRESS  exclude no link")
+    expect help.lines().any(line => line.contains("--counts") and line.contains("can be repeated"))
   })
 }
 
@@ -336,6 +337,63 @@ test "bad counts and options give no report" with scenarios {
       refused = run_command(arguments)
       expect refused.exit_code == 2 and refused.stdout == "" and refused.stderr != ""
     }
+  })
+}
+
+test "several files of counts are added up" with scenarios {
+  stdout = """
+    Surveyed 4 folders and 3 folder links.
+    Found 1 region where a crawler can go around forever.
+    Exclude 1 link to end every loop that was found.
+    Requests affected: 12 of 9,012.
+
+    Region 1: 3 folders and 2 links
+      Endless path: /docs/download/v2/manual/download/v2/manual/...
+      It repeats:   download/v2/manual/
+      Exclude /releases/v2/manual/ -> /docs/
+        It affects 12 requests for 1 address.
+          12  /latest/manual/faq.html
+
+    """
+  with_mirror(joint_loop, () => {
+    scenarios.write_file("mon", "9000 /docs/download/v2/app.tar{each("", "\n")}")
+    scenarios.write_file("tue", "12 /latest/manual/faq.html\n")
+    expect run_command("m --counts mon --counts tue") == CommandResult { exit_code: 1, stdout }
+  })
+}
+
+test "standard input is read once, however often it's named" with scenarios {
+  input = "7 /pub/docs/faq.html\n5 /other/x\n"
+  stdout = """
+    Surveyed 2 folders and 0 folder links.
+    They make no loop.
+    Requests affected: 0 of 44.
+    Requests that aren't for an address under /pub/: 7.
+
+    """
+  with_disk(["m/docs/faq.html"], [], () => {
+    scenarios.write_file("tue", "# Tuesday\n30 /pub/docs/\n2 /other/y\n")
+    expect run_command("m --base /pub/ --counts - --counts tue --counts -", input: input)
+      == CommandResult { stdout }
+  })
+}
+
+test "among several files of counts, a bad line is named by its file" with scenarios {
+  no_count = "expected a count and then an address, as in \"12 /latest/app.tar\""
+  (first, second, message) = each(
+    ("monday", "tue", "line 2 of \"monday\": {no_count}"),
+    ("tue", "monday", "line 2 of \"monday\": {no_count}"),
+    ("tue", "-", "line 1 of standard input: {no_count}"),
+    ("-", "-", "line 1 of the counts: {no_count}"),
+    ("most", "tue", "line 1 of \"tue\": the counts add up to more than 2^63 - 1"),
+    ("gone", "tue", "\"gone\": no such file or folder"),
+  )
+  with_disk(["m/docs/faq.html"], [], () => {
+    scenarios.write_file("monday", "5 /docs/\nfaq.html 3\n")
+    scenarios.write_file("tue", "1 /docs/faq.html\n")
+    scenarios.write_file("most", "9223372036854775807 /docs/\n")
+    expect run_command("m --counts {first} --counts {second}", input: "x\n")
+      == CommandResult { exit_code: 2, stderr: "linktraps: {message}\n" }
   })
 }
 
