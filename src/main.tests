@@ -397,6 +397,50 @@ test "among several files of counts, a bad line is named by its file" with scena
   })
 }
 
+table Source | argument: Str {
+  monday     | "mon"
+  tuesday    | "tue"
+  piped      | "-"
+}
+
+table Asked | path: Str {
+  download  | "/pub/docs/download/v2/app.tar"
+  manual    | "/pub/latest/manual/faq.html"
+  both      | "/pub/docs/download/v2/manual/"
+  plain     | "/pub/docs/"
+  elsewhere | "/robots.txt"
+}
+
+data CountsLine { source: Source, count: u8, asked: Asked }
+
+test "files of counts, in any order, give the answer of one file with all their lines" (
+  lines: List<CountsLine>,
+  order: List<Source>,
+  ends_last_line: Bool,
+) with scenarios {
+  text_of = Map.of(Source.all, source => {
+    own = lines.filter(line => line.source == source)
+    (source, own.map(line => "{line.count} {line.asked.path}").join("\n"))
+  })
+
+  // A file counts each time that it's named, but standard input can only be read once.
+  var options = "", whole = "", has_piped = false
+  for source in [Source.monday] + order {
+    options.add(" --counts {source.argument}")
+    if source is :piped and replace(edit has_piped, true) { continue }
+    whole.add("{text_of[source]}\n")
+  }
+
+  ending = if ends_last_line { "\n" } else { "" }
+  with_mirror(joint_loop, () => {
+    scenarios.write_file("mon", text_of[:monday] + ending)
+    scenarios.write_file("tue", text_of[:tuesday] + ending)
+    scenarios.write_file("whole", whole)
+    expect run_command("m --base /pub/{options}", input: text_of[:piped] + ending)
+      == run_command("m --base /pub/ --counts whole")
+  })
+}
+
 test "--robots hides the link under each of its addresses" with scenarios {
   stdout = """
     # Links that lead out of the mirror weren't surveyed.

@@ -95,6 +95,18 @@ code=0
 [ "$code" = 2 ] || { echo "lost output gave exit code $code"; exit 1; }
 expect_no_warning
 
+# There may be more files of counts than can be open at once, and pipes that are filled in turn.
+mkdir days
+for day in $(seq 400); do printf '1 /alias/app.tar' > "days/$day"; done
+mkfifo early late
+timeout 60 sh -c 'yes 1 /alias/ | head -n 50000 > early; echo 7 /alias/ > late' &
+(
+  ulimit -n 100
+  expect_exit 1 timeout 60 "$PROGRAM" m --counts early --counts late $(seq -f '--counts=days/%g' 400)
+)
+wait
+expect_text out 'Requests affected: 0 of 50,407.'
+
 # Two links at each of 13 levels give the last folder 16,383 addresses, which take 640 KiB of rules.
 mkdir -p wide/0
 for level in $(seq 13); do
