@@ -30,6 +30,7 @@
 11. When no link leads out, `--follow` makes no difference to any answer.
 12. No report or robots.txt that's printed excludes a link that a kept address passes through.
 13. The order of the `--keep` options never changes which links are excluded.
+14. Several files of counts give the same answer as one file of all their lines, in any order.
 
 ## Other rules that a user would notice
 - Little-used wins over few. Any number of unused links is excluded sooner than one that has a
@@ -61,6 +62,8 @@
 - In the counts, blank lines and lines that begin with `#` are skipped. A line that doesn't begin
   with a count is an error, and so is a total over 2^63 - 1. An address that's malformed or outside
   `--base` is tallied in the summary, and doesn't affect the choice.
+- A file of counts that's named twice counts twice, but standard input is read once. A last line needs
+  no line end. With several files, the message for a bad line names its file and its number there.
 - A line with a count of 0 isn't a request, so it doesn't silence the warning. The warning follows
   the output, so a run that a signal kills first, as a closed pipe may, doesn't give it.
 - `--robots` gives a name with punctuation in two spellings, such as `c++` and `c%2B%2B`. A crawl may

@@ -45,7 +45,7 @@ Disallow: /latest/manual/
 
 | Option | Meaning |
 |-|-|
-| `--counts FILE` | Lines of a count and an address, or `-` for standard input. From a usual access log: `awk '{print $7}' access.log \| sort \| uniq -c` |
+| `--counts FILE` | Lines of a count and an address, or `-` for standard input. It may be given many times, and the files are added up. From a usual access log: `awk '{print $7}' access.log \| sort \| uniq -c` |
 | `--base ADDRESS` | Where the mirror is served, such as `/pub/`. The default is `/` |
 | `--top N` | How many addresses to show for each exclusion. The default is 5 |
 | `--robots` | Print rules for robots.txt in place of the report |

@@ -1,4 +1,4 @@
-// linktraps MIRROR [--counts FILE] [--base ADDRESS] [--top N] [--robots] [--follow]
+// linktraps MIRROR [--counts FILE]... [--base ADDRESS] [--top N] [--robots] [--follow]
 //   [--keep ADDRESS]...
 import cli
 import io
@@ -18,23 +18,23 @@ import ./traffic { BadLine, Traffic }
 // exits with 3 if some of the mirror was unreadable, or a link leads out of the mirror and
 // there's no --follow.
 data Options {
-  mirror: cli.File,         // the folder that's served
-  counts: cli.FileOrDash?,  // lines of a count and an address, as `uniq -c` prints them
-  base: Text = "/",         // the address at which MIRROR is served
-  top: Size = 5,            // how many addresses to show for each exclusion
-  robots: Bool,             // print rules for robots.txt in place of the report
-  follow: Bool,             // also survey the folders outside MIRROR that its links lead to
-  keep: List<Text>,         // exclude no link that this address passes through
+  mirror: cli.File,              // the folder that's served
+  counts: List<cli.FileOrDash>,  // lines of a count and an address, as `uniq -c` prints them
+  base: Text = "/",              // the address at which MIRROR is served
+  top: Size = 5,                 // how many addresses to show for each exclusion
+  robots: Bool,                  // print rules for robots.txt in place of the report
+  follow: Bool,                  // also survey the folders outside MIRROR that its links lead to
+  keep: List<Text>,              // exclude no link that this address passes through
 }
 
 Options is cli.Cli {
-  mirror as "MIRROR", base as "--base ADDRESS", keep as "--keep ADDRESS"
+  mirror as "MIRROR", counts as "--counts FILE", base as "--base ADDRESS", keep as "--keep ADDRESS"
 }
 
-data BadCounts { line_number: Int, problem: BadLine }
+data BadCounts { source: LogLine, line_number: Int, problem: BadLine }
 
 BadCounts is Shown {
-  fn text(self) -> LogLine { "line {@line_number} of the counts: {@problem.message}" }
+  fn text(self) -> LogLine { "line {@line_number} of {@source}: {@problem.message}" }
 }
 
 table Outcome | exit_code: u8 {
@@ -49,12 +49,38 @@ fn outcome_of(survey: Survey) -> Outcome {
   if survey.regions.is_empty() { :no_loops } else { :loops }
 }
 
-fn read_counts(take reader: io.Reader, mirror: Mirror, edit traffic: Traffic) {
-  var line_number = 0
-  reader.each_line(line => {
-    line_number += 1
-    traffic.add_line(mirror, line) catch problem { fail BadCounts { line_number, problem } }
-  })
+// Fails if a file can't be opened. None is left open, since there may be more than Linux allows. A
+// pipe isn't tried, since closing it would cut its writer off.
+fn try_opening(files: [cli.FileOrDash]) {
+  for file in files {
+    path = file.path() else continue
+    if io.stat(path)?.kind is none | some(:file | :folder) { _ = io.reader(path) }
+  }
+}
+
+fn read_counts(files: [cli.FileOrDash], mirror: Mirror, edit traffic: Traffic) {
+  // Standard input is read once, however often it's named.
+  var sources = List<Path?>(), has_stdin = false
+  for file in files {
+    if file.path() is none and replace(edit has_stdin, true) { continue }
+    sources.push(file.path())
+  }
+
+  for path in sources {
+    source: LogLine = match path {
+      _ if sources.size == 1 => "the counts"
+      some(file) => "{file}"
+      none => "standard input"
+    }
+
+    var line_number = 0
+    io.reader_or_stdin(path).each_line(line => {
+      line_number += 1
+      traffic.add_line(mirror, line) catch problem {
+        fail BadCounts { source, line_number, problem }
+      }
+    })
+  }
 }
 
 fn name_gaps(gaps: [io.Error]) {
@@ -133,25 +159,21 @@ fn run(options: Options, take base: List<Text>) -> Outcome {
     == (succeeds and any Survey.new(_, _, _) returned survey { deserves_warning(survey) })
   claim before io.print_error(_) { warn_about_base never returned _ }
 
-  // The kept addresses are read and the counts are opened first, so that a typing slip doesn't
+  // The kept addresses are read and the counts are tried first, so that a typing slip doesn't
   // waste a long scan.
   kept = read_kept(options.keep, base)
-  counts: io.Reader? = if options.counts is some(file) {
-    io.reader_or_stdin(file.path())
-  } else {
-    none
-  }
+  try_opening(options.counts)
 
   found = scan(options.mirror.path(), options.follow)
   var traffic = Traffic.new(base)
-  if take counts is some(reader) { read_counts(reader, found.mirror, edit traffic) }
+  read_counts(options.counts, found.mirror, edit traffic)
   warn_about_idle_keeps(found.mirror, kept)
 
   // The gaps are named even if a folder is stranded, since its way in may be behind one.
   name_gaps(found.gaps)
   survey = Survey.new(found, traffic, kept)
   name_outside_links(survey)
-  style = Style { has_counts: options.counts is not none, max_addresses: options.top }
+  style = Style { has_counts: not options.counts.is_empty(), max_addresses: options.top }
   output = if options.robots { robots_txt(survey) } else { report(survey, style) }
   io.with_stdout(add => add(output))
 
