@@ -1,9 +1,7 @@
 # Notes
 
 ## Open questions about the spec
-- What should happen when the kept addresses leave no choice? `--keep /latest/manual/download/` keeps
-  both links of README.md's first loop. The ticket doesn't say. Any answer would break rule 1, 2, 7
-  or 12, so the survey is refused, as rule 10 now says.
+None.
 
 ## Rules that must always hold
 1. With the exclusions applied, a crawler can't go around forever.
