@@ -1,5 +1,5 @@
-import system { FakeDisk }
-import unix { FileControl }
+import system { At, FakeDisk, OpenFile }
+import unix { FileControl, FileInfo }
 
 with Fs, Disk, FileInfo, FileControl = FakeDisk.new()
 
@@ -236,4 +236,83 @@ test "a new link outside makes readings disagree, and a new folder there doesn't
   expect read_once("m", follow: true).agrees_with(earlier)
   make(["d2/new/self -> ."])
   expect not read_once("m", follow: true).agrees_with(earlier)
+}
+
+// A rename, and how many listings and lookups of the survey come before it.
+data Move { after: Int, from: Text, to: Text }
+
+// Passes the survey's calls on to the disk, and makes each move when its turn comes.
+shared type Mover { moves: List<Move>, calls: Int = 0 }
+
+Mover is FileInfo {
+  fn stat(edit self, at: At, follow: Bool) -> FileInfo.stat {
+    answer = FileInfo.stat(at, follow)
+    @count_call()
+    answer
+  }
+
+  fn read_folder(edit self, folder: OpenFile) -> FileInfo.read_folder {
+    answer = FileInfo.read_folder(folder)
+    @count_call()
+    answer
+  }
+
+  forward stat_of,
+    id_of,
+    open_parent,
+    read_names,
+    read_link_in,
+    disk_space,
+    get_attribute,
+    read_attributes,
+    check_access,
+    has_writer_in,
+    real_path_of,
+    take_cause,
+    forget_causes,
+    are_new_files_private
+}
+
+fn Mover.count_call(edit self) {
+  @calls += 1
+  for move in @moves {
+    if move.after == @calls {
+      rename(move.from, move.to) catch e { panic("can't move: {e}") }
+    }
+  }
+}
+
+fn rename(from: Str, to: Str) {
+  file_details.with_parent(system.any_path(from), (source, name) => {
+    file_details.with_parent(system.any_path(to), (target, new_name) => {
+      expect FileControl.rename_new_in(source.handle, name, target.handle, new_name) is :done
+    })
+  })
+}
+
+fn scan_during(take moves: List<Move>, follow: Bool = false) -> Scan {
+  with FileInfo = Mover { moves } { scan("m", follow) }
+}
+
+test "a folder that's renamed twice doesn't hide its loop" {
+  make(["m/a/1", "m/a/2", "m/z", "m/z/self -> ."])
+  first = each(1..=25)
+  found = scan_during([
+    Move { after: first, from: "m/z", to: "m/z1" },
+    Move { after: first + each(1..=25), from: "m/z1", to: "m/z2" },
+  ])
+
+  expect found.mirror.link_count() == 1 or not found.is_complete()
+}
+
+test "a file that keeps changing above a deep folder leaves the survey complete" {
+  make(["m/pub/old/{"d/".repeat(70)}", "m/pub/z", "m/pub/z/self -> ."])
+  io.save("m/pub/0", "")
+  found = scan_during(List.filled_by(100, n => Move {
+    after: 10 * n + 5,
+    from: "m/pub/{n}",
+    to: "m/pub/{n + 1}",
+  }))
+
+  expect found.is_complete() and found.links() == ["pub/z/self -> /pub/z"]
 }
