@@ -316,3 +316,60 @@ test "a file that keeps changing above a deep folder leaves the survey complete"
 
   expect found.is_complete() and found.links() == ["pub/z/self -> /pub/z"]
 }
+
+type Pause = Int where 1 <= it <= 20
+type Pauses = List<Pause> where it.size <= 12
+
+test "however often a folder is renamed, a survey that's complete has every link" (pauses: Pauses) {
+  make(["m/a/b/c", "m/a/b/self -> .", "m/z", "m/z/gone -> x"])
+  make(["disk/x/y", "disk/x/y/up -> ..", "m/out -> ../disk"])
+  folder = each("m/a", "m/a/b", "m/a/b/c", "m/z", "disk/x", "disk/x/y")
+  moves = List.filled_by(pauses.size, n => Move {
+    after: pauses[..n + 1].sum(),
+    from: "{folder}{"+".repeat(n)}",
+    to: "{folder}{"+".repeat(n + 1)}",
+  })
+
+  found = scan_during(moves, follow: true)
+  expect found.mirror.link_count() == 3 or not found.is_complete()
+  if pauses.size <= 1 { expect found.is_complete() }
+}
+
+test "a survey that keeps finding listed folders gone is incomplete" {
+  make(["m/0"])
+  found =
+    scan_during(List.filled_by(100, n => Move { after: n + 1, from: "m/{n}", to: "m/{n + 1}" }))
+
+  expect found.gaps == [io.error("m", :changed)]
+}
+
+test "a folder that's deleted, along with what it holds, leaves the survey complete" {
+  make(["m/a", "m/a/self -> .", "m/old/inner", "m/old/link -> ../a", "m/z", "bin"])
+  var after = 0
+  moves = ["old/link", "old/inner", "old"].map(path => {
+    after += each(1..=12)
+    Move { after, from: "m/{path}", to: "bin/{after}" }
+  })
+
+  found = scan_during(moves)
+  expect found.is_complete() and found.links().has("a/self -> /a")
+}
+
+test "files and links to them may keep coming and going" {
+  make(["m/a/b", "m/a/self -> ."])
+  io.save("m/file", "")
+  if each(true, false) {
+    io.save("m/a/0", "")
+  } else {
+    make(["m/a/0 -> {each("../file", "gone")}"])
+  }
+
+  pause = each(1..=5)
+  found = scan_during(List.filled_by(100, n => Move {
+    after: pause * n + 1,
+    from: "m/a/{n}",
+    to: "m/a/{n + 1}",
+  }))
+
+  expect found.is_complete() and found.links() == ["a/self -> /a"]
+}
