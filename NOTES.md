@@ -47,7 +47,9 @@ None.
   Each kind has its own INCOMPLETE line and count.
 - The mirror is read twice, and up to four times, until two readings in a row have the same folder
   links and the same unreadable places. If none do, the last is reported, as incomplete. Changes to
-  files, and to folders that no link involves, don't count.
+  files, and to folders that no link involves, don't make readings differ.
+- A reading that finds a listed folder gone is set aside, and isn't one of the four. The third such
+  reading is reported, as incomplete, and standard error says that the mirror has changed.
 - Mount points are entered. Folders are told apart by real path, so a bind mount is its own folder.
 - A link that can't be resolved for lack of permission, or whose own path is over 4,095 bytes, makes
   the survey incomplete. So does a link to a folder whose real path is that long. Each such place is

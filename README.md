@@ -54,9 +54,10 @@ Disallow: /latest/manual/
 
 It exits with 0 if there's no loop, 1 if there is, 2 on an error, and 3 if the survey is incomplete,
 whether or not it found loops. That's when part of the mirror couldn't be read, its links kept
-changing, or a link leads out of it and there's no `--follow`. Such a link is named, but not followed
-or excluded. A link to a file, a broken link, a link to a folder above the mirror and one that finally
-resolves inside don't lead out. Run it as the web server's user, so that it sees what visitors see.
+changing, listed folders kept turning out to be gone, or a link leads out of it and there's no
+`--follow`. Such a link is named, but not followed or excluded. A link to a file, a broken link, a link
+to a folder above the mirror and one that finally resolves inside don't lead out. Run it as the web
+server's user, so that it sees what visitors see.
 
 If the counts have requests and a link is excluded, but no request passes through any surveyed folder
 link, the last line on standard error warns you to check `--base`.
@@ -114,6 +115,14 @@ what's behind those links. An unreadable place outside is named by its real path
 
 ## Limits
 
+- Moves can still hide a loop, with no warning, if two readings of the mirror miss it in the same way.
+  So it's best to survey between syncs. One move isn't enough. It takes one of these in each reading:
+  - a folder or a link moves from a folder that's yet to be listed to one that has been,
+  - another folder takes the name of one that moves, as when two change places,
+  - a link or a folder is renamed in the instant that its own folder is being listed, or
+  - a folder is renamed and gets its name back, in the instant that a link below it is looked up.
+- A renamed folder can't be told from a deleted one. So deleting a tree that's so large that it
+  outlasts three readings can give exit 3.
 - With `--follow`, there's rarely no choice that both ends every loop and leaves a way in to every
   folder. That's so with `m/a -> ../d1/x`, `d1/x/b -> ../../d2` and `d2/c -> ../d1`, where the only way
   to d1 is from below it. Then it prints nothing, exits with 2, and says `linktraps: can't end every
@@ -198,12 +207,13 @@ which folder or address a refusal names, and that two regions are never shown as
   `--follow` and `--keep` with a model that tries every choice.
 - That `--follow` changes no answer when no link leads out.
 - That one move of a folder or a link during the survey can't hide a loop. That's tried before each
-  disk call in turn. Two moves can hide one, with no warning (REVIEWS.md).
+  disk call in turn. Nor can any number of renames that each give a folder a new name, which is tried
+  at random calls. "Limits" says which moves can.
 - That the excluded links are little used. For a region with up to 12 links to choose among, the
   choice is the best there is that leaves a way in and spares the kept links. A larger one gets a
   heuristic, which may miss the best.
 
-**Not tested:** mount points. Permissions and moves are tested on a simulated disk alone.
+**Not tested:** mount points. Permissions are tested on a simulated disk alone, and so are most moves.
 
 **Checked when it's built:** the program has no code that writes a file, starts a program or uses the
 network. It doesn't run in a sandbox.

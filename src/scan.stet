@@ -1,13 +1,9 @@
-// Reads a mirror from the disk. The walk follows no link, so it ends however the links loop. Linux
-// is asked where each link leads, so the answer is the one that a web server would get. To follow
-// a link out of the mirror, its target gets a walk of its own.
-import file_details
-import file_trees
+// Reads a mirror from the disk. To follow a link out of the mirror, its target gets a walk of its
+// own.
 import io
 import system
 import ./mirror { Edge, EdgeKind, Mirror, top }
-
-const max_path_bytes = 4095  // Linux's PATH_MAX, less the final NUL.
+import ./walk { Snags, walk }
 
 // `path` is from the top of the mirror, and `target` is the real, absolute path of a folder.
 pub data OutsideLink { path: List<Text>, target: Text }
@@ -26,24 +22,37 @@ pub fn Scan.is_complete(self) -> Bool { @gaps.is_empty() and @outside_links.is_e
 data FolderLink { from: Size, name: Text, path: Text, target: Text }
 
 // One pass over the disk, with the path and the target of each folder link that it met.
-data Reading { found: Scan, links: List<(Text, Text)> }
+data Reading { found: Scan, links: List<(Text, Text)>, has_lost_a_folder: Bool }
 
 // Enough to get past any one change: at worst it spoils the second, and the last two agree.
 const max_readings = 4
 
-// A sync may move a folder while it's being read, and nothing reports that: the walk misses it, or
-// its links look broken. So the mirror is read until two readings in a row agree.
+// A folder that's deleted along with its contents may spoil the end of one reading and the next.
+const max_spoiled_readings = 3
+
+// A sync may move a folder while it's being read. A reading that finds a listed folder gone is
+// spoiled, and isn't trusted. Other moves go unnoticed, so the mirror is read until two readings
+// in a row agree.
 //
 // Fails only if the mirror's own folder can't be opened.
 pub fn scan(root: Path, follow: Bool = false) -> Scan {
-  var latest = read_once(root, follow)
-  for _ in 1..max_readings {
-    earlier = replace(edit latest, read_once(root, follow))
-    if latest.agrees_with(earlier) { return latest.found }
-  }
+  var earlier: Reading? = none, readings = 0, spoiled = 0
+  loop {
+    var latest = read_once(root, follow)
+    if latest.has_lost_a_folder {
+      spoiled += 1
+    } else {
+      if earlier is some(other) and latest.agrees_with(other) { return latest.found }
+      readings += 1
+    }
 
-  latest.found.gaps.push(io.error(root, :changed))
-  latest.found
+    if readings == max_readings or spoiled == max_spoiled_readings {
+      latest.found.gaps.push(io.error(root, :changed))
+      return latest.found
+    }
+
+    if not latest.has_lost_a_folder { earlier = latest }
+  }
 }
 
 // Files may come and go, and so may folders that no link involves, since no loop depends on them.
@@ -54,29 +63,22 @@ fn Reading.agrees_with(self, other: Reading) -> Bool {
 fn read_once(root: Path, follow: Bool = false) -> Reading {
   root_folder = io.Folder.open_to_read(root)
   real_root = io.real_path(root)
-  var found = Scan {}, links = List<FolderLink>()
+  var found = Scan {}, links = List<FolderLink>(), snags = Snags {}
   var folder_at_depth: List<Size> = [top]
-  file_trees.walk_in(root_folder, entry => {
-    match look_at(entry, root_folder, real_root, edit found.gaps) {
-      :folder => {
-        folder_at_depth.truncate(entry.depth)
-        parent = folder_at_depth[entry.depth - 1]
-        folder_at_depth.push(found.mirror.add_folder(parent, system.decode_file_name(entry.name)))
-      }
-      :folder_link(target) => {
-        from = folder_at_depth[entry.depth - 1]
-        name = system.decode_file_name(entry.name)
-        path = system.decode_file_name(entry.relative_path)
-        links.push(FolderLink { from, name, path, target })
-      }
-      :other => {}
+  walk(root_folder, real_root, edit snags, entry => {
+    folder_at_depth.truncate(entry.depth)
+    from = folder_at_depth[entry.depth - 1]
+    match entry.target {
+      some(target) => links.push(FolderLink { from, name: entry.name, path: entry.path, target })
+      none => folder_at_depth.push(found.mirror.add_folder(from, entry.name))
     }
 
-    :enter
+    true
   })
 
   root_names = names_in(real_root)
-  outside = if follow { read_outside(links, root_names, edit found.gaps) } else { Outside {} }
+  outside = if follow { read_outside(links, root_names, edit snags) } else { Outside {} }
+  found.gaps = snags.gaps
   outside_folders = add_outside_folders(edit found.mirror, outside.folders.keys())
   for (path, target) in outside.links {
     (folder, name) = parent_and_name(path)
@@ -88,45 +90,21 @@ fn read_once(root: Path, follow: Bool = false) -> Reading {
     found.add_link(link, root_folder, root_names, outside_folders)
   }
 
-  Reading { found, links: links.map(link => (link.path, link.target)) }
-}
-
-// A link comes with the real path of its target.
-type Sight = folder | folder_link(Text) | other
-
-// `entry` is from a walk of `walked`, whose real path is `real_path`.
-fn look_at(
-  entry: file_trees.WalkEntry,
-  walked: io.Folder,
-  real_path: Str,
-  edit gaps: List<io.Error>,
-) -> Sight {
-  match entry.event {
-    :found(:folder) => return :folder
-    :found(:link) => {
-      path = system.decode_file_name(entry.relative_path)
-      led_to = folder_behind("{real_path}/{path}") catch e {
-        gaps.push(walked.error(path, e.reason))
-        return :other
-      }
-
-      if led_to is some(target) { return :folder_link(target) }
-    }
-    :failed(reason) => gaps.push(walked.error(system.decode_file_name(entry.relative_path), reason))
-    :found(_) | :leaving(..) => {}
+  Reading {
+    found,
+    links: links.map(link => (link.path, link.target)),
+    has_lost_a_folder: snags.has_lost_a_folder,
   }
-
-  :other
 }
 
 // The folders outside the mirror, and the links there with their targets, all by their real paths.
 // They can't be numbered as they're met, since a later link may lead to an earlier one's parent.
 data Outside { folders: Set<Text> = Set(), links: List<(Text, Text)> = [] }
 
-fn read_outside(links: [FolderLink], root_names: [Text], edit gaps: List<io.Error>) -> Outside {
+fn read_outside(links: [FolderLink], root_names: [Text], edit snags: Snags) -> Outside {
   var outside = Outside {}
   for link in links {
-    if leads_out(link.target, root_names) { outside.read_tree(link.target, edit gaps) }
+    if leads_out(link.target, root_names) { outside.read_tree(link.target, edit snags) }
   }
 
   var followed = 0
@@ -135,7 +113,7 @@ fn read_outside(links: [FolderLink], root_names: [Text], edit gaps: List<io.Erro
     followed += 1
     is_above_itself = path.starts_with("{target}/")
     if leads_out(target, root_names) and not is_above_itself {
-      outside.read_tree(target, edit gaps)
+      outside.read_tree(target, edit snags)
     }
   }
 
@@ -148,25 +126,18 @@ fn leads_out(target: Str, root_names: [Text]) -> Bool {
 }
 
 // Reads a folder and all that's below it, apart from what has been read already.
-fn Outside.read_tree(edit self, real_path: Str, edit gaps: List<io.Error>) {
+fn Outside.read_tree(edit self, real_path: Str, edit snags: Snags) {
   if not @folders.add(real_path) { return }
 
   // With --follow, the operator asks for whatever the links lead to.
-  tree = io.Folder.open_to_read(system.any_path(real_path)) catch e { return gaps.push(e) }
-  file_trees.walk_in(tree, entry => {
-    sight = look_at(entry, tree, real_path, edit gaps)
-    if sight is :other { return :enter }
-
-    path = "{real_path}/{system.decode_file_name(entry.relative_path)}"
-    if sight is :folder_link(target) {
-      @links.push((path, target))
-    } else if not @folders.add(path) {
-      return :skip
-    }
-
-    :enter
+  tree = io.Folder.open_to_read(system.any_path(real_path)) catch e { return snags.gaps.push(e) }
+  walk(tree, real_path, edit snags, entry => {
+    path = "{real_path}/{entry.path}"
+    target = entry.target else return @folders.add(path)
+    @links.push((path, target))
+    false
   }) catch e {
-    gaps.push(e)
+    snags.gaps.push(e)
   }
 }
 
@@ -187,24 +158,6 @@ fn add_outside_folders(edit mirror: Mirror, real_paths: [Text]) -> Map<Text, Siz
 fn parent_and_name(real_path: Str) -> (Str, Str) {
   (parent, some(name)) = real_path.cut_last('/') else panic("a real path is absolute")
   (parent, name)
-}
-
-// Returns the real path of the folder that a link leads to. It's none if the link leads to a file
-// or is broken, since a visitor stops there.
-fn folder_behind(link_path: Str) -> Text? {
-  // Links may lead anywhere, and only their targets' kinds and paths are looked at.
-  path = system.any_path(link_path)
-  metadata = file_details.metadata(path, follow: true) catch e {
-    // Where our own path fits, :invalid is the link's fault. It's in a circle of links that never
-    // reaches a folder, or its target is too long to name anything.
-    if e.reason is :invalid and system.raw_name_bytes(link_path).size <= max_path_bytes {
-      return none
-    }
-
-    fail e
-  }
-
-  if (try metadata).kind is :folder { io.real_path(path) } else { none }
 }
 
 fn Scan.add_link(

@@ -1,3 +1,4 @@
+import file_details
 import system { At, FakeDisk, OpenFile }
 import unix { FileControl, FileInfo }
 
@@ -251,16 +252,16 @@ Mover is FileInfo {
     answer
   }
 
-  fn read_folder(edit self, folder: OpenFile) -> FileInfo.read_folder {
-    answer = FileInfo.read_folder(folder)
-    @count_call()
+  fn read_names(edit self, folder: OpenFile, start: Bool) -> FileInfo.read_names {
+    answer = FileInfo.read_names(folder, start)
+    if answer is :ok([]) { @count_call() }
     answer
   }
 
   forward stat_of,
     id_of,
     open_parent,
-    read_names,
+    read_folder,
     read_link_in,
     disk_space,
     get_attribute,
