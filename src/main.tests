@@ -928,3 +928,80 @@ test "a request that turns sideways after a link above counts for that link alon
     expect report.contains("/data/ubuntu/self\n    It affects no requests.")
   })
 }
+
+// Visitors can still pass through the folder.
+fn forbid_listing(path: Str) {
+  main_host().edit_disk(disk => {
+    with Fs, Disk, FileInfo, FileControl = edit disk {
+      file_details.chmod(system.any_path(path), 0o111)
+    }
+  })
+}
+
+test "an address is kept past a folder that can't be listed" with scenarios {
+  links = [
+    ("latest", "releases/v2"),
+    ("releases/v2/manual", "../../docs"),
+    ("docs/help", "../faq"),
+    ("faq/docs", "../docs"),
+  ]
+  stdout = """
+    Surveyed 4 folders and 2 folder links.
+    INCOMPLETE: 2 places couldn't be read, so there may be loops that aren't shown.
+    Found 1 region where a crawler can go around forever.
+    Exclude 1 link to end every loop that was found.
+    Requests affected: 5 of 5.
+
+    Region 1: 2 folders and 2 links
+      Endless path: /docs/help/docs/help/docs/...
+      It repeats:   help/docs/
+      Exclude /faq/docs/ -> /docs/
+        It affects 5 requests for 1 address.
+          5  /faq/docs/f
+
+    """
+  rules = """
+    # Incomplete: part of the mirror couldn't be read.
+    User-agent: *
+    Disallow: /faq/docs/
+    Disallow: /docs/help/docs/
+
+    """
+  stderr = """
+    linktraps: not surveyed: "m/releases": access is denied
+    linktraps: not surveyed: "m/latest": access is denied
+
+    """
+  arguments = "m --counts - --keep /latest/manual/help/{each("", " --follow")}"
+  input = "5 /faq/docs/f\n"
+  with_disk(["m/releases/v2/f", "m/docs/f", "m/faq/f"], links, () => {
+    forbid_listing("m/releases")
+    expect run_command(arguments, input: input) == CommandResult { exit_code: 3, stdout, stderr }
+    expect run_command("{arguments} --robots", input: input)
+      == CommandResult { exit_code: 3, stdout: rules, stderr }
+    expect run_command("m").stderr == stderr
+  })
+}
+
+fn with_way_out_and_back(scene: fn()) {
+  links = joint_loop[..] + [("iso", "../disk2"), ("../disk2/stable", "../m/releases/v2")]
+  with_disk(["m/docs/f", "m/releases/v2/f", "disk2/f"], links, scene)
+}
+
+test "an address is kept out of the mirror and back, though counts and rules stop" with scenarios {
+  input = "9000 /docs/download/v2/app.tar\n12 /latest/manual/faq.html\n"
+  arguments = "m --counts - --keep /iso/stable/manual/"
+  with_way_out_and_back(() => {
+    ended = run_command(arguments, input: input)
+    expect ended.exit_code == 3
+    expect ended.stderr == "linktraps: not surveyed: /iso/ leads out of the mirror\n"
+    expect ended.stdout.contains("Exclude 1 link")
+      and ended.stdout.contains("Exclude /docs/download/")
+    expect ended.stdout.contains("Requests affected: 9,000 of 9,012.\n")
+
+    expect run_command(arguments, input: "7 /iso/stable/manual/download/\n").stdout
+      .contains("Requests affected: 0 of 7.\n")
+    expect run_command("{arguments} --robots") == run_command("m --keep /latest/manual/ --robots")
+    expect run_command("m --keep /iso/stable/manual/download/").exit_code == 2
+  })
+}
