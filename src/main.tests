@@ -1,5 +1,6 @@
 // These tests run the real main on a simulated machine.
 import file_details
+import random
 import sim
 import system { Disk, Fs }
 import unix { FileControl, FileInfo }
@@ -1003,5 +1004,93 @@ test "an address is kept out of the mirror and back, though counts and rules sto
       .contains("Requests affected: 0 of 7.\n")
     expect run_command("{arguments} --robots") == run_command("m --keep /latest/manual/ --robots")
     expect run_command("m --keep /iso/stable/manual/download/").exit_code == 2
+  })
+}
+
+const places: List<Text> = ["m", "m/a", "m/a/b", "m/a/b/c", "m/d", "m/e", "out", "out/f", "out/f/g"]
+
+// A subfolder or a link, between two of those places.
+data Door { from: Text, name: Text, to: Text, is_link: Bool }
+
+fn is_within(folder: Str, path: Str) -> Bool { "{path}/".starts_with("{folder}/") }
+
+// No link leads to a folder above itself, since that one can't be kept.
+fn random_doors(edit rng: random.Rng) -> List<Door> {
+  var doors = List<Door>()
+  for place in places {
+    (from, some(name)) = place.cut_last('/') else continue
+    doors.push(Door { from, name, to: place, is_link: false })
+  }
+
+  for n in 0..16 {
+    (from, to) = (places[rng.below(places.size)], places[rng.below(places.size)])
+    if not is_within(to, from) { doors.push(Door { from, name: "l{n}", to, is_link: true }) }
+  }
+
+  doors
+}
+
+// A way from the top of the mirror that comes to no folder twice.
+fn random_way(edit rng: random.Rng, doors: [Door]) -> List<Door> {
+  var way = List<Door>(), visited: List<Text> = ["m"]
+  while rng.choice(doors.filter(door => door.from == visited.last() and not visited.has(door.to)))
+      is some(door) {
+    way.push(door)
+    visited.push(door.to)
+  }
+
+  way
+}
+
+test "wherever a kept address goes, just the surveyed links on it are kept" with scenarios {
+  var rng = random.new(u64(each(0..300)))
+  doors = random_doors(edit rng)
+  way = random_way(edit rng, doors)
+  unlisted = places[1 + rng.below(places.size - 1)]
+  keep = "--keep /{way.map(door => door.name).join("/")}"
+
+  // Without --follow, these are the surveyed links on the way.
+  seen = places.filter(place => is_within("m", place) and not place.starts_with("{unlisted}/"))
+  surveyed = way.filter(door => {
+    door.is_link and seen.has(door.from) and door.from != unlisted and seen.has(door.to)
+  })
+
+  keep_each = surveyed.map(door => " --keep {door.from.trim_prefix("m")}/{door.name}").join("")
+
+  files = places.map(place => "{place}/file")
+  links = doors
+    .filter(door => door.is_link)
+    .map(door => ("../{door.from}/{door.name}", "/here/{door.to}"))
+  with_disk(files.map(file => file[..]), links.map(link => (link.0[..], link.1[..])), () => {
+    forbid_listing(unlisted)
+    ended = run_command("m {keep}")
+    expect ended.stdout == run_command("m{keep_each}").stdout
+    expect ended.stderr.contains("passes through no folder link") == surveyed.is_empty()
+
+    for run in [ended, run_command("m --follow {keep}")] {
+      expect run.exit_code != 101 and not run.stderr.contains("changed")
+      for line in run.stdout.lines().filter(line => line.starts_with("  Exclude ")) {
+        expect not way.any(door => line.contains("/{door.name}/ -> "))
+      }
+    }
+  })
+}
+
+test "whatever moves where a kept address leaves the survey, the answer is true before or after"
+    with scenarios {
+  (from, to) = each(("disk2", "gone"), ("disk2/stable", "gone"), ("m/releases/v2", "m/releases/v3"))
+  operation = each(1..=2 * max_file_operations)
+  arguments = "m --robots --keep /iso/stable/manual/"
+  with_way_out_and_back(() => {
+    before = run_command(arguments)
+    (during, renamed) = sim.pause_at_file_operation(
+      operation,
+      1m,
+      () => run_command(arguments),
+      _ => rename(from, to),
+    )
+
+    expect during == before or during == run_command(arguments)
+    if operation == 2 * max_file_operations { expect renamed is none }
   })
 }
