@@ -26,7 +26,8 @@ None.
     links that aren't kept both ends every loop and leaves a way in to every folder. That can only
     happen with `--follow` or `--keep`.
 11. When no link leads out, `--follow` makes no difference to any answer.
-12. No report or robots.txt that's printed excludes a link that a kept address passes through.
+12. No report or robots.txt that's printed excludes a link that a kept address passes through, even
+    when the survey is incomplete.
 13. The order of the `--keep` options never changes which links are excluded.
 14. Several files of counts give the same answer as one file of all their lines, in any order.
 
@@ -54,6 +55,8 @@ None.
 - A link that can't be resolved for lack of permission, or whose own path is over 4,095 bytes, makes
   the survey incomplete. So does a link to a folder whose real path is that long. Each such place is
   named on standard error.
+- A link to a folder that's below an unreadable place in the mirror is an unreadable place too, and
+  is named with that place's reason. Only what has changed is said to have changed.
 - Addresses are printed percent-encoded. In the counts, the host and query are dropped, escapes are
   decoded, `.` and `..` are resolved, and equal addresses are added up. The escapes include an access
   log's `\xC3`, `\"` and `\\`, so a name's own backslash is best written `%5C`.
@@ -102,5 +105,7 @@ None.
 - A refusal names the first address that leaves no choice, together with those before it, and says
   whether it would do so alone. If there's no choice even without `--keep`, it names a folder.
 - Each `--keep` that passes through no surveyed folder link gets its own warning, in the order given,
-  before the places that weren't surveyed. So does one whose only link leads out and isn't followed.
-  The warnings are given even if the survey is then refused.
+  before the places that weren't surveyed. So does one whose only links weren't surveyed, because
+  they lead out or below an unreadable place. The warnings are given even if the survey is refused.
+- Where the survey is incomplete, each kept address is also followed on the disk, as part of each
+  reading, for as long as Linux can open it.

@@ -73,8 +73,10 @@ linktraps mirror --counts counts.txt --keep /latest/manual/
 
 The address is read like one in the counts, so it includes `--base`, and may name a folder or a file.
 Every surveyed folder link that it passes through is kept, and the exclusions are chosen among the
-others. Links below it aren't kept. It isn't a request, so it adds to no count, and doesn't silence the
-warning about `--base`.
+others. That holds wherever it goes on the way, as through a folder that can't be listed, or out of the
+mirror and back without `--follow`. Such a survey is still incomplete, and the counts and the rules in
+robots.txt stop where it does. Links below the address aren't kept. It isn't a request, so it adds to
+no count, and doesn't silence the warning about `--base`.
 
 An address that passes through no surveyed folder link changes nothing, and gets a warning in case
 it's a typing slip. One that's malformed or outside `--base` is an error: nothing is printed on
@@ -152,7 +154,8 @@ what's behind those links. An unreadable place outside is named by its real path
 The proofs are about the folders and links that the survey found, and suppose that no folder has two
 entries with the same name. That these match the disk is only tested. The proofs don't follow an
 address where the survey didn't go. So without `--follow`, one that leaves the mirror and comes back
-in gets no rule in robots.txt, and doesn't keep or count for the links after that.
+in gets no rule in robots.txt, and doesn't count for the links after that. A kept address is followed
+there on the disk, which is only tested.
 
 **Checked on every run, by checks that are proved** (src/promises.stet, src/regions.stet). A report or
 robots.txt is printed only if:
@@ -192,8 +195,10 @@ which folder or address a refusal names, and that two regions are never shown as
   passes through, and for no other. Which addresses are listed under an exclusion, both numbers in
   "Requests affected", and that the counts reach the report unchanged are only tested.
 - **The kept links** (src/keep.stet, src/survey.stet). They're exactly those that the `--keep`
-  addresses pass through, and the order of the addresses doesn't change what's excluded. With the check
-  above, no report or robots.txt excludes one. The errors and warnings about `--keep` are only tested.
+  addresses pass through within the survey, and those that were found by following them on the disk.
+  The order of the addresses doesn't change which of these are kept, and so what's excluded. With the
+  check above, no report or robots.txt excludes one. Finding them on the disk is only tested, and so
+  are the errors and warnings about `--keep`.
 - **The warning about `--base`** (src/main.stet). It's given exactly when the counts add up to more
   than 0, a link is excluded, no request was counted for any link and there's no error. Its wording is
   only tested.

@@ -1,7 +1,8 @@
 // The addresses that the maintainer keeps open, and the links that they pass through.
 import system
 import ./address
-import ./mirror { Edge, Mirror, has_distinct_names }
+import ./mirror { has_distinct_names }
+import ./scan { Scan }
 import ./stranded { leaves_no_choice }
 import ./traffic { links_crossed, passes_through }
 
@@ -33,47 +34,59 @@ pub fn read_kept(arguments: [Text], base: [Text]) -> List<KeptAddress> {
   })
 }
 
-pub fn KeptAddress.passes_no_link(self, mirror: Mirror) -> Bool {
-  links_crossed(mirror, @names).is_empty()
+// The mirror shows an address only as far as the survey went. The scan traces it beyond that.
+spec fn KeptAddress.has_link(self, scan: Scan, link: Int) -> Bool {
+  edges = scan.mirror.edges
+  scan.links_traced(@names).has(link)
+    or (0 <= link < edges.size
+      and edges[link].kind is not :subfolder
+      and passes_through(@names, edges, link))
 }
 
-pub spec fn is_on_a_kept_address(kept: [KeptAddress], edges: [Edge], edge: Int) -> Bool {
-  any each in kept { passes_through(each.names, edges, edge) }
+fn KeptAddress.links(self, scan: Scan) -> List<Int> {
+  claim if has_distinct_names(scan.mirror.edges) {
+    every link in 0..scan.mirror.edges.size { result.has(link) == @has_link(scan, link) }
+  }
+
+  links_crossed(scan.mirror, @names) + scan.links_traced(@names)
+}
+
+pub fn KeptAddress.passes_no_link(self, scan: Scan) -> Bool { @links(scan).is_empty() }
+
+pub spec fn is_on_a_kept_address(kept: [KeptAddress], scan: Scan, link: Int) -> Bool {
+  any each in kept { each.has_link(scan, link) }
 }
 
 // Returns whether each edge is a link that one of the addresses passes through.
-pub fn kept_links(mirror: Mirror, kept: [KeptAddress]) -> List<Bool> {
-  claim result.size == mirror.edges.size
-  claim if has_distinct_names(mirror.edges) {
-    every at, edge in mirror.edges {
-      result[at] == (edge.kind is not :subfolder and is_on_a_kept_address(kept, mirror.edges, at))
-    }
+pub fn kept_links(scan: Scan, kept: [KeptAddress]) -> List<Bool> {
+  claim result.size == scan.mirror.edges.size
+  claim if has_distinct_names(scan.mirror.edges) {
+    every at in 0..result.size { result[at] == is_on_a_kept_address(kept, scan, at) }
   }
 
-  var is_kept = mirror.no_edges()
-  for each in kept {
-    for link in links_crossed(mirror, each.names) { is_kept[link] = true }
-  }
-
+  var is_kept = scan.mirror.no_edges()
+  for link in kept.flat_map(each => each.links(scan)) { is_kept[link] = true }
   is_kept
 }
 
 // Neither the order of the addresses nor a repeat changes which links are kept.
-pub proof fn order_is_ignored(mirror: Mirror, a: List<KeptAddress>, b: List<KeptAddress>) {
-  require has_distinct_names(mirror.edges)
+pub proof fn order_is_ignored(scan: Scan, a: List<KeptAddress>, b: List<KeptAddress>) {
+  require has_distinct_names(scan.mirror.edges)
   require a.all(each => b.has(each)), b.all(each => a.has(each))
-  claim kept_links(mirror, a) == kept_links(mirror, b)
+  claim if kept_links(scan, a) returns first {
+    if kept_links(scan, b) returns second { first == second }
+  }
 }
 
 // Names the first address that leaves no choice. All of them together have to leave none.
-pub fn first_clash(mirror: Mirror, kept: [KeptAddress]) -> CantKeep {
+pub fn first_clash(scan: Scan, kept: [KeptAddress]) -> CantKeep {
   at = List
     .filled_by(kept.size, last => last)
-    .partition_point(last => not clash(mirror, kept[..last + 1]))
-  problem: Problem = if clash(mirror, kept[at..at + 1]) { :clashes } else { :clashes_with_earlier }
+    .partition_point(last => not clash(scan, kept[..last + 1]))
+  problem: Problem = if clash(scan, kept[at..at + 1]) { :clashes } else { :clashes_with_earlier }
   CantKeep { typed: kept[at].typed, problem }
 }
 
-fn clash(mirror: Mirror, kept: [KeptAddress]) -> Bool {
-  leaves_no_choice(mirror, kept_links(mirror, kept))
+fn clash(scan: Scan, kept: [KeptAddress]) -> Bool {
+  leaves_no_choice(scan.mirror, kept_links(scan, kept))
 }

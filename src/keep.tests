@@ -4,7 +4,7 @@ const ring = ["a/x -> /b", "b/y -> /c", "c/z -> /a", "é -> /a", "self -> /"]
 
 fn keeps(arguments: [Text], names: [Str]) -> Bool {
   mirror = mirror_of(ring)
-  kept_links(mirror, read_kept(arguments, ["pub"])) == links_named(mirror, names)
+  kept_links(Scan { mirror }, read_kept(arguments, ["pub"])) == links_named(mirror, names)
 }
 
 test "an address is read as in the counts" {
@@ -27,9 +27,9 @@ test "an address that's malformed or outside the base is refused" {
 }
 
 test "the first address that leaves no choice is named" {
-  mirror = mirror_of(ring)
-  expect first_clash(mirror, read_kept(["/a/x", "/self/", "/b/y/z"], []))
+  scan = Scan { mirror: mirror_of(ring) }
+  expect first_clash(scan, read_kept(["/a/x", "/self/", "/b/y/z"], []))
     == CantKeep { typed: "/self/", problem: :clashes }
-  expect first_clash(mirror, read_kept(["/a/x", "/é", "/b/y/z", "/self/"], []))
+  expect first_clash(scan, read_kept(["/a/x", "/é", "/b/y/z", "/self/"], []))
     == CantKeep { typed: "/b/y/z", problem: :clashes_with_earlier }
 }

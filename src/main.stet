@@ -9,7 +9,7 @@ import ./mirror { Mirror }
 import ./promises { has_a_choice, has_loop, none_excluded }
 import ./report { Style, report }
 import ./robots { robots_txt }
-import ./scan { scan }
+import ./scan { Scan, scan }
 import ./survey { Survey }
 import ./traffic { BadLine, Traffic }
 
@@ -94,9 +94,9 @@ fn name_outside_links(survey: Survey) {
   }
 }
 
-fn warn_about_idle_keeps(mirror: Mirror, kept: [KeptAddress]) {
+fn warn_about_idle_keeps(found: Scan, kept: [KeptAddress]) {
   for each in kept {
-    if each.passes_no_link(mirror) {
+    if each.passes_no_link(found) {
       warning = system.unquoted_line("warning: {each.typed} passes through no folder link")
       io.print_error("linktraps: {warning}")
     }
@@ -128,16 +128,19 @@ fn run(options: Options, take base: List<Text>) -> Outcome {
   }
 
   claim before robots_txt(shown) {
-    any scan(_, _) returned found { identical(shown.scan, found) }
+    any scan(_, _, _) returned found { identical(shown.scan, found) }
   }
 
   claim before report(shown, _) {
-    any scan(_, _) returned found { identical(shown.scan, found) }
+    any scan(_, _, _) returned found { identical(shown.scan, found) }
   }
 
   // And for the addresses that were to be kept.
   claim before read_kept(arguments, _) { arguments == options.keep }
-  claim before scan(_, _) { read_kept(_, _) returned _ }
+  claim before scan(_, _, to_trace) {
+    any read_kept(_, _) returned kept { to_trace == kept.map(each => each.names) }
+  }
+
   claim before robots_txt(shown) {
     any read_kept(_, _) returned kept { shown.kept == kept }
   }
@@ -147,10 +150,9 @@ fn run(options: Options, take base: List<Text>) -> Outcome {
   }
 
   // If no choice would do, there's no output at all.
-  claim every scan(_, _) returned found {
+  claim every scan(_, _, _) returned found {
     every read_kept(_, _) returned kept {
-      has_a_choice(found.mirror, kept_links(found.mirror, kept))
-        or (fails and io.printed() == "".bytes)
+      has_a_choice(found.mirror, kept_links(found, kept)) or (fails and io.printed() == "".bytes)
     }
   }
 
@@ -164,10 +166,10 @@ fn run(options: Options, take base: List<Text>) -> Outcome {
   kept = read_kept(options.keep, base)
   try_opening(options.counts)
 
-  found = scan(options.mirror.path(), options.follow)
+  found = scan(options.mirror.path(), options.follow, kept.map(each => each.names))
   var traffic = Traffic.new(base)
   read_counts(options.counts, found.mirror, edit traffic)
-  warn_about_idle_keeps(found.mirror, kept)
+  warn_about_idle_keeps(found, kept)
 
   // The gaps are named even if a folder is stranded, since its way in may be behind one.
   name_gaps(found.gaps)
@@ -186,7 +188,7 @@ fn main() -> u8 {
   // A script can trust exit codes 0 and 1 to mean that the whole mirror was read and that no link
   // out of it was left unfollowed, and to say whether it has a loop.
   claim if result <= 1 {
-    every scan(_, _) returned found {
+    every scan(_, _, _) returned found {
       found.gaps.is_empty()
         and found.outside_links.is_empty()
         and (result == 1) == has_loop(found.mirror.edges, none_excluded(found.mirror.edges))
@@ -194,18 +196,18 @@ fn main() -> u8 {
   }
 
   // Nor are they given without a survey, except by `cli.report` for --help.
-  claim if result <= 1 { scan(_, _) returned _ or cli.report called }
+  claim if result <= 1 { scan(_, _, _) returned _ or cli.report called }
 
   // If no choice would do, it ends with 2.
-  claim every scan(_, _) returned found {
+  claim every scan(_, _, _) returned found {
     every read_kept(_, _) returned kept {
-      has_a_choice(found.mirror, kept_links(found.mirror, kept)) or result == 2
+      has_a_choice(found.mirror, kept_links(found, kept)) or result == 2
     }
   }
 
   // Unless it ends in an error, a survey gives 3 exactly when it's incomplete.
   claim (result == 3)
-    == (run returned _ and any scan(_, _) returned found {
+    == (run returned _ and any scan(_, _, _) returned found {
       not found.gaps.is_empty() or not found.outside_links.is_empty()
     })
 

@@ -1,9 +1,9 @@
 // Reads a mirror from the disk. To follow a link out of the mirror, its target gets a walk of its
 // own.
 import io
-import system
+import system { FsError }
 import ./mirror { Edge, EdgeKind, Mirror, top }
-import ./walk { Snags, walk }
+import ./walk { Snags, steps_along, walk }
 
 // `path` is from the top of the mirror, and `target` is the real, absolute path of a folder.
 pub data OutsideLink { path: List<Text>, target: Text }
@@ -13,7 +13,12 @@ pub data Scan {
   outside_links: List<OutsideLink> = [],  // those that weren't followed
   // What couldn't be read. A loop may be hiding behind any of these.
   gaps: List<io.Error> = [],
+  // The surveyed links on each address that was to be traced. It's only filled in if the survey is
+  // incomplete, since otherwise `mirror` shows where an address goes.
+  traced: Map<List<Text>, List<Int>> = Map(),
 }
+
+pub fn Scan.links_traced(self, names: [Text]) -> [Int] { @traced.get(names) else [] }
 
 // A link that leads out and isn't followed may hide a loop just as a gap may.
 pub fn Scan.is_complete(self) -> Bool { @gaps.is_empty() and @outside_links.is_empty() }
@@ -34,11 +39,12 @@ const max_spoiled_readings = 3
 // spoiled, and isn't trusted. Other moves go unnoticed, so the mirror is read until two readings
 // in a row agree.
 //
-// Fails only if the mirror's own folder can't be opened.
-pub fn scan(root: Path, follow: Bool = false) -> Scan {
+// Each of `to_trace` is an address, as its names below the top. Fails only if the mirror's own
+// folder can't be opened.
+pub fn scan(root: Path, follow: Bool = false, to_trace: [List<Text>] = []) -> Scan {
   var earlier: Reading? = none, readings = 0, spoiled = 0
   loop {
-    var latest = read_once(root, follow)
+    var latest = read_once(root, follow, to_trace)
     if latest.has_lost_a_folder {
       spoiled += 1
     } else {
@@ -57,10 +63,17 @@ pub fn scan(root: Path, follow: Bool = false) -> Scan {
 
 // Files may come and go, and so may folders that no link involves, since no loop depends on them.
 fn Reading.agrees_with(self, other: Reading) -> Bool {
-  @links == other.links and @found.gaps == other.found.gaps
+  @links == other.links
+    and @found.gaps == other.found.gaps
+    and @found.traced_paths() == other.found.traced_paths()
 }
 
-fn read_once(root: Path, follow: Bool = false) -> Reading {
+// A link's number isn't the same in each reading.
+fn Scan.traced_paths(self) -> List<List<List<Text>>> {
+  @traced.map((_, links) => links.map(link => @mirror.path_of(link)))
+}
+
+fn read_once(root: Path, follow: Bool = false, to_trace: [List<Text>] = []) -> Reading {
   root_folder = io.Folder.open_to_read(root)
   real_root = io.real_path(root)
   var found = Scan {}, links = List<FolderLink>(), snags = Snags {}
@@ -86,8 +99,17 @@ fn read_once(root: Path, follow: Bool = false) -> Reading {
   }
 
   // A link may lead to a folder that the walk hadn't reached yet, so they're all added last.
+  reasons = Map.of(snags.gaps, gap => (gap.path, gap.reason))
   for link in links {
-    found.add_link(link, root_folder, root_names, outside_folders)
+    found.add_link(link, root_folder, root_names, outside_folders, reasons)
+  }
+
+  if snags.has_lost_a_folder or not found.is_complete() {
+    for names in to_trace {
+      found.traced[names] = steps_along(real_root, names).filter_map(((folder, name)) => {
+        link_at(found.mirror, root_names, outside_folders, folder, name)
+      })
+    }
   }
 
   Reading {
@@ -166,16 +188,17 @@ fn Scan.add_link(
   root_folder: io.Folder,
   root_names: [Text],
   outside_folders: Map<Text, Size>,
+  gap_reasons: Map<Text, FsError>,
 ) {
   target_names = names_in(link.target)
   if names_below(root_names, target_names) is some(names) {
     to = @mirror.real_folder_at(names) else {
-      // The walk didn't see that folder, as when it's new or its parent can't be listed.
+      reason = why_unseen(names, root_folder, gap_reasons)
       @gaps.push(
         if @mirror.top_of(link.from) == top {
-          root_folder.error(link.path, :changed)
+          root_folder.error(link.path, reason)
         } else {
-          io.error(system.any_path(link.path), :changed)
+          io.error(system.any_path(link.path), reason)
         }
       )
       return
@@ -192,6 +215,34 @@ fn Scan.add_link(
   } else {
     @outside_links.push(OutsideLink { path: names_in(link.path), target: link.target })
   }
+}
+
+// The walk misses a folder that's at or below a gap. Any other must have come since.
+fn why_unseen(names: [Text], root_folder: io.Folder, gap_reasons: Map<Text, FsError>) -> FsError {
+  for depth in 1..=names.size {
+    if gap_reasons.get(root_folder.name_of(names[..depth].join("/"))) is some(reason) {
+      return reason
+    }
+  }
+
+  :changed
+}
+
+// Returns the surveyed link with this name in the folder with this real path, if there is one.
+fn link_at(
+  mirror: Mirror,
+  root_names: [Text],
+  outside_folders: Map<Text, Size>,
+  real_folder: Str,
+  name: Str,
+) -> Int? {
+  folder = match names_below(root_names, names_in(real_folder)) {
+    some(names) => try mirror.real_folder_at(names)
+    none => try outside_folders.get(real_folder)
+  }
+
+  edge = try mirror.edge_named(folder, name)
+  if mirror.edges[edge].is_link() { edge } else { none }
 }
 
 // If a link leads above the outside tree that it's stored in, returns the edge back to its top.

@@ -24,7 +24,7 @@ pub type Survey {
   // Nor from any that a kept address passes through.
   claim if has_distinct_names(@scan.mirror.edges) {
     every link in 0..@is_excluded.size {
-      not (@is_excluded[link] and is_on_a_kept_address(@kept, @scan.mirror.edges, link))
+      not (@is_excluded[link] and is_on_a_kept_address(@kept, @scan, link))
     }
   }
 
@@ -38,27 +38,23 @@ pub type Survey {
   }
 
 pub fn Survey.new(take scan: Scan, take traffic: Traffic, take kept: List<KeptAddress>) -> Survey {
-  claim fails == not has_a_choice(scan.mirror, kept_links(scan.mirror, kept))
+  claim fails == not has_a_choice(scan.mirror, kept_links(scan, kept))
 
   // The choice knows which links are kept, and nothing else of the addresses, such as their order.
   claim if succeeds {
-    result.is_excluded == choose(
-      scan.mirror,
-      result.regions,
-      traffic.counts(scan.mirror),
-      kept_links(scan.mirror, kept),
-    )
+    result.is_excluded
+      == choose(scan.mirror, result.regions, traffic.counts(scan.mirror), kept_links(scan, kept))
   }
 
   regions = find_regions(scan.mirror)
-  is_kept = kept_links(scan.mirror, kept)
+  is_kept = kept_links(scan, kept)
   is_excluded = choose(
     scan.mirror,
     regions,
     traffic.counts(scan.mirror),
     is_kept,
   ) catch TooMuchKept {} {
-    fail first_clash(scan.mirror, kept)
+    fail first_clash(scan, kept)
   }
 
   // An exclusion is on a loop, and so it's in a region.

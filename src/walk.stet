@@ -161,6 +161,22 @@ fn look_at(
   if behind is :folder { :folder_link(io.real_path(system.any_path(path))) } else { none }
 }
 
+// Follows an address from `real_root` as a web server would, whether or not its folders can be
+// listed. Returns each name that's reached, after the real path of the folder that it's sought in.
+pub fn steps_along(real_root: Str, names: [Text]) -> List<(Text, Text)> {
+  var steps = List<(Text, Text)>(), path = "{real_root}"
+  for name in names {
+    behind = kind_behind(path) catch _ { break }
+    if behind != :folder { break }
+
+    // A real path may be too long to ask for, and yet have a link that leads back.
+    { steps.push((io.real_path(system.any_path(path)), name)) } catch _ {}
+    path.add("/{name}")
+  }
+
+  steps
+}
+
 // Returns the kind of what a path leads to, or none if it leads nowhere.
 fn kind_behind(path: Str) -> FileKind? {
   // Links may lead anywhere, and only their targets' kinds and paths are looked at.
