@@ -1094,3 +1094,26 @@ test "whatever moves where a kept address leaves the survey, the answer is true 
     if operation == 2 * max_file_operations { expect renamed is none }
   })
 }
+
+test "the endless path is a loop with the fewest links, so that it opens" with scenarios {
+  region = """
+    Region 1: 60 folders and 119 links
+      Endless path: /snap/d0059/latest/latest/...
+      It repeats:   latest/
+      Exclude /snap/d0059/latest/ -> /snap/d0059/
+      Exclude /snap/d0059/previous/ -> /snap/d0058/
+
+    """
+  days = List.filled_by(60, day => "d{day.zero_pad(4)}")
+  files = days.map(day => "m/snap/{day}/f")
+  var links = List<(Text, Text)>()
+  for at, day in days {
+    links.push(("snap/{day}/latest", "../d0059"))
+    if at > 0 { links.push(("snap/{day}/previous", "../{days[at - 1]}")) }
+  }
+
+  with_disk(files.map(file => file[..]), links.map(link => (link.0[..], link.1[..])), () => {
+    ended = run_command("m")
+    expect ended.exit_code == 1 and ended.stdout.ends_with("\n\n{region}")
+  })
+}
