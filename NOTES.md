@@ -10,7 +10,8 @@ None.
    any disk: the last way in is never excluded, however little it's used.
 3. Only symbolic links are excluded.
 4. No link is excluded for nothing: restoring any one brings a loop back.
-5. Every region with a loop is shown, with an endless path that really works.
+5. Every region with a loop is shown, with an endless path that really works, within Linux's limits.
+   No loop of the region has fewer links.
 6. The requests shown for an exclusion are exactly those that pass through that link.
 7. The survey changes nothing. Exit codes 0 and 1 mean that the whole mirror was read, and that no
    link leads out of it. Otherwise it's never called free of loops, and the exit code is 3, even if
@@ -41,6 +42,8 @@ None.
 - Without counts, the aim is the fewest links. The same mirror and counts give the same choice.
 - A link leads where Linux finally resolves it. Links to files, broken links and links that only
   point at each other are ignored. A path is called endless though Linux gives up after 40 links.
+- The endless path is the loop that's found through the region's first link, unless another has fewer
+  links. Real subfolders don't count, and a link that leads through other links counts as one.
 - A link to a folder above the mirror leads back in, so it counts as a loop. The other folders that
   are up there aren't surveyed.
 - An error gives 2 even if the survey is incomplete too, as when the `--robots` rules don't fit.

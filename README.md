@@ -132,6 +132,10 @@ what's behind those links. An unreadable place outside is named by its real path
 - A request through a link to an unsurveyed folder above is only followed back down to where the link
   is stored, or to the mirror if that's below it. If it turns off to another surveyed disk, it doesn't
   count for the links there.
+- A region's endless path repeats a loop with the fewest links. Linux follows at most 40 links in one
+  path, counting those that a link itself leads through, and takes at most 4,095 bytes. If even that
+  loop is too long, it's shown anyway, and won't open. The path shows two laps, so with 21 to 40 links
+  in a lap, try just one.
 - One stray match silences the warning, so its absence doesn't show that `--base` is right.
 - Little-used wins over few, so it may exclude many unused links to spare one that has a single
   request.
@@ -172,7 +176,8 @@ kept links, ends every loop and reaches every folder. It then prints nothing on 
 exits with 2.
 
 If a check failed, the program would stop with a panic. That this never happens is only tested. So are
-which folder or address a refusal names, and that two regions are never shown as one.
+which folder or address a refusal names, that two regions are never shown as one, and that each
+example has the fewest links.
 
 **Proved:**
 - **The exit code** (src/main.stet). A survey ends with 0 or 1 only if it noticed nothing that it

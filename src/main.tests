@@ -309,8 +309,8 @@ test "counts spare the popular link, and show what the other's exclusion affects
     Requests that aren't for an address under /pub/: 7.
 
     Region 1: 3 folders and 3 links
-      Endless path: /pub/docs/download/v2/manual/download/v2/manual/...
-      It repeats:   download/v2/manual/
+      Endless path: /pub/docs/en/en/...
+      It repeats:   en/
       Exclude /pub/docs/download/ -> /pub/releases/
         It affects 1,234 requests for 3 addresses.
           1,200  /pub/docs/download/v2/app.tar

@@ -3,13 +3,14 @@
 import ./maze { Maze }
 import ./mirror { Edge, Mirror }
 import ./promises { Walk, is_circle, is_loop, is_walk, keeps_promises, none_excluded }
+import ./short_loops { ShortLoops }
 
 part proofs/regions
 
 pub data Region {
   folder_count: Size,
   links: List<Int>,    // those that begin and end in the region, so each is on some loop
-  example: List<Int>,  // the edges of one loop
+  example: List<Int>,  // the edges of a loop with the fewest links
 }
 
 // Whether all the links of a walk are among these.
@@ -49,13 +50,13 @@ pub fn find_regions(mirror: Mirror) -> List<Region> {
     for link in links { maze.open(link) }
   }
 
-  var regions = List<Region>()
+  var regions = List<Region>(), short_loops = ShortLoops.new(mirror, labels)
   for component, links in links_by_component {
     invariant every label, inner in links_by_component {
       _rest.has(label) or any region in regions { region.links == inner }
     }
 
-    example = example_through(edit maze, mirror.edges, links[0])
+    example = example_of(links, mirror.edges, edit maze, edit short_loops)
     regions.push(Region { folder_count: components.members(Int(component)).size, links, example })
   }
 
@@ -99,11 +100,21 @@ fn inner_links(edges: [Edge], labels: [u32]) -> Map<u32, List<Int>> {
   by_label
 }
 
-fn example_through(edit maze: Maze, edges: [Edge], link: Int) -> List<Int> {
-  claim is_loop(edges, none_excluded(edges), result) and result[0] == link
+// The loop through the first link will do, unless another has fewer links.
+fn example_of(
+  links: [Int],
+  edges: [Edge],
+  edit maze: Maze,
+  edit short_loops: ShortLoops,
+) -> List<Int> {
+  claim is_loop(edges, none_excluded(edges), result) and links.has(result[0])
 
-  example = maze.loop_through(link) else panic("a link inside a component is on a loop")
-  if not is_circle(edges, example) or example[0] != link { panic("the example failed its check") }
+  first = maze.loop_through(links[0]) else panic("a link inside a component is on a loop")
+  example = short_loops.shortest(links, first)
+  if not is_circle(edges, example) or not links.has(example[0]) {
+    panic("the example failed its check")
+  }
+
   example
 }
 

@@ -35,7 +35,14 @@ def tangle():
     return links, None
 
 
-for shape in [packages, ring, hub, snapshots, tangle]:
+# Every loop is long, and no one folder is on them all, so the shortest is hard to find.
+def braid():
+    count = SIZE // 2
+    links = [(f"{n}/{step}on", f"{(n + step) % count}", 0) for n in range(count) for step in [1, 2]]
+    return links, None
+
+
+for shape in [packages, ring, hub, snapshots, tangle, braid]:
     links, expected = shape()
     with open("counts", "w") as counts:
         for path, target, requests in links:
