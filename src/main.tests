@@ -1117,3 +1117,27 @@ test "the endless path is a loop with the fewest links, so that it opens" with s
     expect ended.exit_code == 1 and ended.stdout.ends_with("\n\n{region}")
   })
 }
+
+test "links that are on no loop once the doomed ones go don't spoil the choice" with scenarios {
+  (way_back, keep) =
+    each((("docs/download", "../releases"), " --keep /latest/manual/"), (("docs/home", ".."), ""))
+  var files: List<Text> = ["m/docs/f"], input = ""
+  var links: List<(Text, Text)> = [("latest", "releases/v2"), (way_back.0, way_back.1)]
+  for n in 1..=9 {
+    files.push("m/releases/v{n}/f")
+    links.push(("releases/v{n}/manual", "../../docs"))
+  }
+
+  for (from, to, count) in [(1, 2, 800), (1, 4, 100), (2, 4, 600), (4, 1, 700), (4, 2, 700)] {
+    links.push(("releases/v{from}/v{to}", "../v{to}"))
+    input.add("{count} /releases/v{from}/v{to}/f\n")
+  }
+
+  arguments = "m --counts -{keep}"
+  with_disk(files.map(file => file[..]), links.map(link => (link.0[..], link.1[..])), () => {
+    expect excluded_by(arguments, input)
+      == ["/{way_back.0}/", "/releases/v1/v4/", "/releases/v2/v4/"]
+    expect run_command(arguments, input: input).stdout
+      .contains("Requests affected: 700 of 2,900.\n")
+  })
+}
