@@ -259,3 +259,35 @@ test "kept links, and those that they doom, don't count toward the twelve" {
   is_excluded = choose(mirror, find_regions(mirror), requests, links_named(mirror, ["out"]))
   expect harm_of(is_excluded, requests) == (least.0 + 6, least.1 + 6)
 }
+
+test "links that are on no loop once the doomed ones are gone don't count toward the twelve" {
+  seed = u64(each(0..120))
+  sketch = tangle(seed, 12)
+  var mirror = sketch.mirror(), rng = random.new(seed)
+  least = least_harm(mirror, sketch.requests())
+
+  // Many ways lead from `first` through the tangle to `last`. The link back has to go, because it
+  // leads to the top, or else because of the kept link.
+  first = if each(true, false) { mirror.add_folder(0, "first") } else { 0 }
+  last = if each(true, false) {
+    mirror.add_folder(0, "last")
+  } else {
+    mirror.add_outside_top("/last")
+  }
+
+  mirror.add_link(Edge { from: last, name: "back", to: first, kind: :link })
+  if first != 0 {
+    mirror.add_link(Edge { from: first, name: "kept", to: last, kind: :link })
+  }
+
+  for n in 0..2 + rng.below(20) {
+    mirror.add_link(Edge { from: first, name: "in{n}", to: 1 + rng.below(6), kind: :link })
+    mirror.add_link(Edge { from: 1 + rng.below(6), name: "out{n}", to: last, kind: :link })
+  }
+
+  var requests = sketch.requests()
+  while requests.size < mirror.edges.size { requests.push(rng.below(6)) }
+  is_back = links_named(mirror, ["back"])
+  is_excluded = choose(mirror, find_regions(mirror), requests, links_named(mirror, ["kept"]))
+  expect harm_of(is_excluded, requests) == (least.0 + harm_of(is_back, requests).0, least.1 + 1)
+}

@@ -84,6 +84,13 @@ class Model:
             edges = remaining
         return False
 
+    def is_on_a_loop(self, link, excluded):
+        edges = [edge for path, edge in self.edges.items() if path not in excluded]
+        reached = {self.edges[link].end}
+        while more := {edge.end for edge in edges if edge.start in reached} - reached:
+            reached |= more
+        return self.edges[link].start in reached
+
     # Every way to each folder, as its number of links, its number of names and its names.
     def ways(self, excluded):
         ways, waiting = collections.defaultdict(list), [(self.root, 0, [])]
@@ -189,7 +196,8 @@ def check_answer(model, allowed, requests, report, rules, warnings=""):
     excluded = check_report(model, report.stdout, requests)
     check_rules(model, rules.stdout, excluded)
     assert all(model.has_loop(excluded - {link}) for link in excluded), "a link is excluded for nothing"
-    if len(set.union(*allowed) - set.intersection(*allowed)) <= 12:
+    doomed = set.intersection(*allowed)
+    if sum(model.is_on_a_loop(link, doomed) for link in set.union(*allowed) - doomed) <= 12:
         least = min(harm(choice, requests) for choice in allowed)
         assert harm(excluded, requests) == least, "another choice does less harm"
     return excluded
