@@ -31,6 +31,9 @@ None.
     when the survey is incomplete.
 13. The order of the `--keep` options never changes which links are excluded.
 14. Several files of counts give the same answer as one file of all their lines, in any order.
+15. Where a region has up to 12 links to choose among, the choice is the best there is. Those are its
+    links other than the kept ones, those that every choice excludes, each folder's last way in, and
+    those that are on no loop once the ones that have to go are gone.
 
 ## Other rules that a user would notice
 - Little-used wins over few. Any number of unused links is excluded sooner than one that has a
@@ -85,8 +88,7 @@ None.
 - A request through a link to an unsurveyed folder above is followed only back down to the folder
   that the link leads back to. With `debian/parent -> ..`, `/debian/parent/ubuntu/self/` counts for
   `parent` and not for `self`. It's among the "Requests affected", since `parent` is always excluded.
-- The aim of the choice is the same, among the choices that leave a way in. A link that every such
-  choice excludes, or that's a folder's last way in, isn't one of the 12 "links to choose among".
+- The aim of the choice is the same, among the choices that leave a way in.
 - A refusal names an outside folder whose parent isn't surveyed. It looks for one that no choice can
   reach, by a heuristic. If each can be reached, but not all at once, it names one that's lost to the
   others. Unreadable places are named before it, since another way in may be behind them.
@@ -100,8 +102,6 @@ None.
   their real paths.
 
 ### With `--keep`
-- A kept link isn't one of the 12 "links to choose among". Nor is a link that has to go, or has to
-  stay, because of the kept ones.
 - Only the links on the address itself are kept. A link below it may still be excluded.
 - The addresses are read before the mirror is, and the first that's malformed or outside `--base` is
   the one that's named.

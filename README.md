@@ -220,8 +220,9 @@ example has the fewest links.
   disk call in turn. Nor can any number of renames that each give a folder a new name, which is tried
   at random calls. "Limits" says which moves can.
 - That the excluded links are little used. For a region with up to 12 links to choose among, the
-  choice is the best there is that leaves a way in and spares the kept links. A larger one gets a
-  heuristic, which may miss the best.
+  choice is the best there is that leaves a way in and spares the kept links. Not among the 12 are a
+  kept link, a last way in, a link that has to go, and one whose loops all go with such links. A
+  larger region gets a heuristic, which may miss the best.
 
 **Not tested:** mount points. Permissions are tested on a simulated disk alone, and so are most moves.
 

@@ -34,6 +34,7 @@ fn propose(mirror: Mirror, regions: [Region], requests: [Int], is_kept: [Bool]) 
   costs = requests.map(count => i128(count) * request_cost + 1)
   var is_excluded = doomed_links(mirror, is_kept)
   reserved = reserve_ways_in(mirror, is_kept, is_excluded, costs)
+  components = mirror.graph_of(edge => not is_excluded[edge]).strongly_connected_components().labels
   var maze = Maze.new(mirror), ways_left = WaysLeft.new(mirror, is_excluded)
   for region in regions {
     // A doomed link goes however popular it is, and a last way in stays however little it's used.
@@ -52,6 +53,10 @@ fn propose(mirror: Mirror, regions: [Region], requests: [Int], is_kept: [Bool]) 
     var excluded = cheap_exclusions(edit maze, others, costs)
     for link in reverse spared { maze.close(link) }
 
+    // A link whose loops all went with the doomed ones leaves nothing to choose.
+    candidates.retain(
+      link => components[mirror.edges[link].from] == components[mirror.edges[link].to]
+    )
     if candidates.size <= max_exact_links {
       budget = total_cost(excluded, costs)
       if cheapest_below(budget, edit maze, edit ways_left, candidates, costs) is some(better) {
