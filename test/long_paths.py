@@ -41,5 +41,24 @@ os.mkdir("d" * 200)
 os.symlink("d" * 200, "in")
 assert exit_code() == 3
 
+# A kept address may pass through that folder, and back to a link that would have been excluded.
+os.symlink(HERE + b"/m/b", "in/back")
+os.symlink(os.getcwdb() + b"/in", HERE + b"/m/long")
+for folder, other in ["ab", "ba"]:
+    os.mkdir(f"{HERE.decode()}/m/{folder}")
+    os.symlink(f"../{other}", f"{HERE.decode()}/m/{folder}/to-{other}")
+for keep, excluded in [("/", b"/b/to-a/"), ("/long/back/to-a/", b"/a/to-b/")]:
+    run = subprocess.run([os.environ["PROGRAM"], "m", "--keep", keep], cwd=HERE, capture_output=True, timeout=60)
+    assert run.returncode == 3 and b"Exclude " + excluded in run.stdout, run.stdout
+
+# Folders are found at any depth, on the way down and back up, with few files open.
+start_mirror()
+for name in ["d"] * 2000 + ["d" * 255] * 100:
+    for each in ["a", "a/a", name, "z", "z/z"]:
+        os.mkdir(each)
+    os.chdir(name)
+run = subprocess.run('ulimit -n 40; "$PROGRAM" m', shell=True, cwd=HERE, capture_output=True, timeout=60)
+assert run.stdout == b"Surveyed 10,501 folders and 0 folder links.\nThey make no loop.\n", run
+
 os.chdir(HERE)
 subprocess.run(["rm", "-rf", "m"], check=True)
