@@ -1,5 +1,8 @@
 # Reviews
 
+Bugs 1 to 4 below have been mended since, and so have the dropped `--counts`, the kept address that
+leaves the mirror, and the missed choice without `--keep`.
+
 ## 2027-01-09, at 7849bcb
 
 Two bugs. Neither contradicts a claim.

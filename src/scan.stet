@@ -29,7 +29,7 @@ data FolderLink { from: Size, name: Text, path: Text, target: Text }
 // One pass over the disk, with the path and the target of each folder link that it met.
 data Reading { found: Scan, links: List<(Text, Text)>, has_lost_a_folder: Bool }
 
-// Enough to get past any one change: at worst it spoils the second, and the last two agree.
+// Enough to get past any one change: at worst it falls in the second, and the last two agree.
 const max_readings = 4
 
 // A folder that's deleted along with its contents may spoil the end of one reading and the next.

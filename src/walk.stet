@@ -90,14 +90,20 @@ fn keep_open(edit bases: List<Base>, take base: Base) {
   bases.push(base)
 }
 
+// A folder that's known to be there counts as surveyed, even if it can't be opened.
 data Unopened { reason: FsError, is_there: Bool }
 
 fn open(root: io.Folder, bases: [Base], path: Str) -> io.Folder {
-  if bases.last() is some(base) { return open(base.folder, [], path[base.path_size..]) }
+  match bases.last() {
+    some(base) => open_below(base.folder, path[base.path_size..])
+    none => open_below(root, path)
+  }
+}
 
-  root.subfolder(path) catch e {
+fn open_below(base: io.Folder, path: Str) -> io.Folder {
+  base.subfolder(path) catch e {
     if is_gone(e.reason) { fail Unopened { reason: e.reason, is_there: false } }
-    metadata = file_details.metadata_in(root, path) catch other {
+    metadata = file_details.metadata_in(base, path) catch other {
       fail Unopened { reason: other.reason, is_there: false }
     }
 
