@@ -146,7 +146,7 @@ what's behind those links. An unreadable place outside is named by its real path
 - `--robots` uses no wildcards, since they may hide other files. If its rules would pass the 500 KiB
   that crawlers read, it prints nothing and exits with 2. Sixty daily snapshots, each with a `previous`
   and a `latest` link, can be enough for that. The report still lists the links.
-- A mirror of 200,000 folders and a million files and links took 4 s and 155 MB. A single region of
+- A mirror of 200,000 folders and a million files and links took 4 s and 165 MB. A single region of
   200,000 random links took 30 s, and a region's time can grow with the square of its links.
   A web root of 5,000 links to small folders took 0.14 s with `--follow`, against 0.09 s with the
   folders inside it.
