@@ -217,8 +217,8 @@ example has the fewest links.
   `--follow` and `--keep` with a model that tries every choice.
 - That `--follow` changes no answer when no link leads out.
 - That one move of a folder or a link during the survey can't hide a loop. That's tried before each
-  disk call in turn. Nor can any number of renames that each give a folder a new name, which is tried
-  at random calls. "Limits" says which moves can.
+  disk call in turn. Many renames of a folder, each to a new name, are tried between random calls.
+  "Limits" says which moves can still hide a loop.
 - That the excluded links are little used. For a region with up to 12 links to choose among, the
   choice is the best there is that leaves a way in and spares the kept links. Not among the 12 are a
   kept link, a last way in, a link that has to go, and one whose loops all go with such links. A
