@@ -6,18 +6,18 @@ import ./samples {
 }
 import ./stranded { Stranded }
 
+// Returns whether each edge is excluded. Without `is_kept`, no link is kept.
+fn choice_for(mirror: Mirror, requests: [Int], is_kept: List<Bool>? = none) -> List<Bool> {
+  choose(mirror, find_regions(mirror), requests, is_kept else mirror.no_edges())
+}
+
 // Returns the paths of the excluded links. A link that isn't in `counts` has no requests.
 fn exclusions(lines: [Str], counts: [(Str, Int)] = [], kept: [Str] = []) -> List<Text> {
   mirror = mirror_of(lines)
   paths = List.filled_by(mirror.edges.size, edge => mirror.path_of(edge).join("/"))
   requests = paths.map(path => counts.first_where(count => count.0 == path)?.1 else 0)
   var excluded = List<Text>()
-  for edge, is_excluded in choose(
-    mirror,
-    find_regions(mirror),
-    requests,
-    links_named(mirror, kept),
-  ) {
+  for edge, is_excluded in choice_for(mirror, requests, links_named(mirror, kept)) {
     if is_excluded { excluded.push(paths[edge]) }
   }
 
@@ -58,7 +58,7 @@ test "one link that many loops share goes in their place, unless it costs more" 
 test "no visitor loses a link if hiding unused ones would do" (sketch: Sketch) {
   mirror = sketch.mirror()
   requests = sketch.requests().map(count => count % 2)
-  is_excluded = choose(mirror, find_regions(mirror), requests, mirror.no_edges())
+  is_excluded = choice_for(mirror, requests)
   if not loops(mirror, edge => requests[edge] > 0 or not mirror.edges[edge].is_link()) {
     for edge, count in requests { expect count == 0 or not is_excluded[edge] }
   }
@@ -103,7 +103,7 @@ fn tangle(seed: u64, link_count: Int) -> Sketch {
 test "up to twelve links, no other choice does less harm" {
   sketch = tangle(u64(each(0..120)), 12)
   mirror = sketch.mirror()
-  is_excluded = choose(mirror, find_regions(mirror), sketch.requests(), mirror.no_edges())
+  is_excluded = choice_for(mirror, sketch.requests())
   expect harm_of(is_excluded, sketch.requests()) == least_harm(mirror, sketch.requests())
 }
 
@@ -111,7 +111,7 @@ test "larger tangles get a choice that passes the check" (seed: u64) {
   sketch = tangle(seed, 24)
   mirror = sketch.mirror()
   regions = find_regions(mirror)
-  is_excluded = choose(mirror, regions, sketch.requests(), mirror.no_edges())
+  is_excluded = choice_for(mirror, sketch.requests())
   expect not loops(mirror, edge => not is_excluded[edge])
 
   // The report lists exclusions by region, so one outside them all would be left out.
@@ -148,12 +148,7 @@ test "with outside trees too, no other choice among twelve links does less harm"
   mirror = disks(seed, 12)
   requests = random_requests(mirror, seed, 6)
   least = least_harm(mirror, requests)
-  is_excluded = choose(
-    mirror,
-    find_regions(mirror),
-    requests,
-    mirror.no_edges(),
-  ) catch Stranded { .. } {
+  is_excluded = choice_for(mirror, requests) catch Stranded { .. } {
     expect least.0 == Int.max_value()
     return
   }
@@ -175,20 +170,14 @@ test "links that leave no choice don't count toward the twelve" {
     requests.extend([0, 1])
   }
 
-  is_excluded = choose(mirror, find_regions(mirror), requests, mirror.no_edges())
+  is_excluded = choice_for(mirror, requests)
   expect harm_of(is_excluded, requests) == (least.0 + 6, least.1 + 6)
 }
 
 test "however many links, no visitor loses one if hiding unused ones would do" {
   seed = u64(each(0..300))
   mirror = disks(seed, 40)
-  regions = find_regions(mirror)
-  some_choice = choose(
-    mirror,
-    regions,
-    random_requests(mirror, seed, 99),
-    mirror.no_edges(),
-  ) catch Stranded { .. } {
+  some_choice = choice_for(mirror, random_requests(mirror, seed, 99)) catch Stranded { .. } {
     return
   }
 
@@ -197,7 +186,7 @@ test "however many links, no visitor loses one if hiding unused ones would do" {
     if is_excluded { requests[edge] = 0 }
   }
 
-  expect harm_of(choose(mirror, regions, requests, mirror.no_edges()), requests).0 == 0
+  expect harm_of(choice_for(mirror, requests), requests).0 == 0
 }
 
 test "a kept link stays, however little it's used" {
@@ -216,7 +205,7 @@ test "with kept links, no other choice that spares them does less harm" {
   for _ in 0..20 {
     kept = rng.below(1 << 11) & rng.below(1 << 11)
     sparing = choices.filter(choice => (choice & kept) == 0)
-    is_excluded = choose(mirror, find_regions(mirror), requests, flags_of(mirror, kept)) catch _ {
+    is_excluded = choice_for(mirror, requests, flags_of(mirror, kept)) catch _ {
       expect sparing.is_empty()
       continue
     }
@@ -229,9 +218,8 @@ test "with kept links, no other choice that spares them does less harm" {
 test "however many links, any that one choice leaves open can be kept, at no visitor's cost" {
   seed = u64(each(0..300))
   mirror = disks(seed, 40)
-  regions = find_regions(mirror)
   var requests = random_requests(mirror, seed, 99), is_kept = mirror.no_edges()
-  some_choice = choose(mirror, regions, requests, is_kept) catch Stranded { .. } { return }
+  some_choice = choice_for(mirror, requests, is_kept) catch Stranded { .. } { return }
   var rng = random.new(seed + 1)
   for at, edge in mirror.edges {
     is_open_link = edge.is_link() and not some_choice[at]
@@ -239,7 +227,7 @@ test "however many links, any that one choice leaves open can be kept, at no vis
     requests[at] = if is_open_link and not is_kept[at] { rng.below(2) } else { 0 }
   }
 
-  is_excluded = choose(mirror, regions, requests, is_kept)
+  is_excluded = choice_for(mirror, requests, is_kept)
   expect harm_of(is_excluded, requests).0 == 0
   for edge, kept in is_kept { expect not (kept and is_excluded[edge]) }
 }
@@ -256,7 +244,7 @@ test "kept links, and those that they doom, don't count toward the twelve" {
     requests.extend([0, 0, 1])
   }
 
-  is_excluded = choose(mirror, find_regions(mirror), requests, links_named(mirror, ["out"]))
+  is_excluded = choice_for(mirror, requests, links_named(mirror, ["out"]))
   expect harm_of(is_excluded, requests) == (least.0 + 6, least.1 + 6)
 }
 
@@ -288,6 +276,6 @@ test "links that are on no loop once the doomed ones are gone don't count toward
   var requests = sketch.requests()
   while requests.size < mirror.edges.size { requests.push(rng.below(6)) }
   is_back = links_named(mirror, ["back"])
-  is_excluded = choose(mirror, find_regions(mirror), requests, links_named(mirror, ["kept"]))
+  is_excluded = choice_for(mirror, requests, links_named(mirror, ["kept"]))
   expect harm_of(is_excluded, requests) == (least.0 + harm_of(is_back, requests).0, least.1 + 1)
 }
