@@ -5,6 +5,7 @@ import sim
 import system { Disk, Fs }
 import unix { FileControl, FileInfo }
 import server/scenarios { CommandResult, main_host, run_command }
+import ./fake_disk { rename }
 
 // Runs a scene on a machine with these empty files and their folders, and these links, each a path
 // from the folder m and its target.
@@ -238,34 +239,45 @@ test "another disk that no link leads to is no part of the survey" with scenario
   })
 }
 
-// If the new name is taken, the two change places. Either way, it happens all at once.
-fn rename(from: Str, to: Str) {
-  main_host().edit_disk(disk => {
-    with Fs, Disk, FileInfo, FileControl = edit disk {
-      file_details.with_parent(system.any_path(from), (source, name) => {
-        file_details.with_parent(system.any_path(to), (target, new_name) => {
-          expect FileControl.rename_new_in(source.handle, name, target.handle, new_name) is :done
-            or FileControl.swap_in(source.handle, name, target.handle, new_name) is :done
-        })
-      })
-    }
-  })
+const max_file_operations = 80  // more than a survey of a small mirror takes
+
+// Runs the command, and renames something just before one of its file operations. The test is run
+// once for each of them.
+fn run_during_rename(
+  arguments: Str,
+  from: Str,
+  to: Str,
+  max_operations: Int = max_file_operations,
+) -> CommandResult {
+  operation = each(1..=max_operations)
+  (during, renamed) = sim.pause_at_file_operation(
+    operation,
+    1m,
+    () => run_command(arguments),
+    _ => main_host().edit_disk(disk => {
+      with Fs, Disk, FileInfo, FileControl = edit disk { rename(from, to) }
+    }),
+  )
+
+  // The last run ends before its pause, so each operation has had its turn.
+  if operation == max_operations { expect renamed is none }
+  during
 }
 
-const max_file_operations = 80  // more than a survey of these mirrors takes
+fn expect_answer_from_before_or_after(
+  arguments: Str,
+  from: Str,
+  to: Str,
+  max_operations: Int = max_file_operations,
+) {
+  before = run_command(arguments)
+  during = run_during_rename(arguments, from, to, max_operations)
+  expect during == before or during == run_command(arguments)
+}
 
 test "a folder that's renamed during the survey doesn't hide its loop" with scenarios {
-  operation = each(1..=max_file_operations)
   with_mirror([("releases/v2/all", "..")], () => {
-    (during, renamed) = sim.pause_at_file_operation(
-      operation,
-      1m,
-      () => run_command("m"),
-      _ => rename("m/releases/v2", "m/releases/v3"),
-    )
-
-    expect during.exit_code == 1
-    if operation == max_file_operations { expect renamed is none }
+    expect run_during_rename("m", "m/releases/v2", "m/releases/v3").exit_code == 1
   })
 }
 
@@ -276,19 +288,9 @@ test "whatever moves during a survey, its answer is true of the mirror before or
   to = each("m/a", "m/z", "m/docs/a", "m/releases/z", "m/docs/download", "new", "gone")
   if "{to}/".starts_with("{from}/") { return }
 
-  operation = each(1..=max_file_operations)
   with_mirror(joint_loop + [("releases/v2/src", ".")], () => {
     scenarios.write_file("new/file", "")
-    before = run_command("m --robots")
-    (during, renamed) = sim.pause_at_file_operation(
-      operation,
-      1m,
-      () => run_command("m --robots"),
-      _ => rename(from, to),
-    )
-
-    expect during == before or during == run_command("m --robots")
-    if operation == max_file_operations { expect renamed is none }
+    expect_answer_from_before_or_after("m --robots", from, to)
   })
 }
 
@@ -561,9 +563,9 @@ test "--follow changes nothing when no link leads out" with scenarios {
   })
 }
 
-// Returns the lines of a report with --follow that name an exclusion or say where it's stored.
-fn followed_exclusions(options: Str = "", input: Str = "") -> List<Text> {
-  ended = run_command("m --follow{options}", input: input)
+// Returns the lines of a report that name an exclusion or say where it's stored.
+fn exclusions(arguments: Str, input: Str = "") -> List<Text> {
+  ended = run_command(arguments, input: input)
   expect ended.exit_code == 1 and ended.stderr == ""
   ended.stdout.lines()
     .filter(line => line.starts_with("  Exclude ") or line.starts_with("    Stored at "))
@@ -576,10 +578,6 @@ fn expect_rules(paths: [Str], arguments: Str, input: Str = "") {
   lines = ended.stdout.lines().map(line => "{line}")
   expect lines[0] == "User-agent: *"
   expect lines[1..].sorted() == paths.map(path => "Disallow: {path}").sorted()
-}
-
-fn expect_followed_rules(paths: [Str], options: Str = "", input: Str = "") {
-  expect_rules(paths, "m --follow{options}", input)
 }
 
 test "--follow surveys each target once, and nothing beside it" with scenarios {
@@ -603,9 +601,9 @@ test "--follow surveys each target once, and nothing beside it" with scenarios {
     with_disk(files, links, () => { expect run_command("m --follow") == CommandResult { stdout } })
   } else {
     with_disk(files, links[..] + [("../d2/ubuntu/pool/up", "..")], () => {
-      expect followed_exclusions()
+      expect exclusions("m --follow")
         == ["Exclude /pool/up/ -> /ubuntu/", "Stored at /here/d2/ubuntu/pool/up"]
-      expect_followed_rules(["/pub/pool/up/", "/pub/ubuntu/pool/up/"], " --base /pub/")
+      expect_rules(["/pub/pool/up/", "/pub/ubuntu/pool/up/"], "m --follow --base /pub/")
     })
   }
 }
@@ -626,7 +624,7 @@ fn with_iso_loop(more_links: [(Str, Str)], scene: fn()) {
 
 test "the only way in to another disk isn't excluded" with scenarios {
   with_iso_loop([], () => {
-    expect followed_exclusions() == [
+    expect exclusions("m --follow") == [
       "Exclude /docs/iso/doc/ -> /docs/",
       "Stored at /here/disk2/doc",
       "Exclude /docs/iso/help/ -> /docs/",
@@ -638,10 +636,10 @@ test "the only way in to another disk isn't excluded" with scenarios {
 test "one of two ways in may be excluded, unless it's the popular link" with scenarios {
   input = "9000 /docs/iso/x.iso\n12 /iso/help/faq.html\n"
   with_iso_loop([("iso", "../disk2")], () => {
-    expect followed_exclusions() == ["Exclude /docs/iso/ -> /iso/"]
-    expect_followed_rules(["/docs/iso/", "/iso/doc/iso/", "/iso/help/iso/"])
+    expect exclusions("m --follow") == ["Exclude /docs/iso/ -> /iso/"]
+    expect_rules(["/docs/iso/", "/iso/doc/iso/", "/iso/help/iso/"], "m --follow")
 
-    expect followed_exclusions(" --counts -", input) == [
+    expect exclusions("m --follow --counts -", input) == [
       "Exclude /iso/doc/ -> /docs/",
       "Stored at /here/disk2/doc",
       "Exclude /iso/help/ -> /docs/",
@@ -650,7 +648,7 @@ test "one of two ways in may be excluded, unless it's the popular link" with sce
     report = run_command("m --follow --counts -", input: input).stdout
     expect report.contains("Requests affected: 12 of 9,012.\n")
     rules = ["/iso/doc/", "/iso/help/", "/docs/iso/doc/", "/docs/iso/help/"]
-    expect_followed_rules(rules, " --counts -", input)
+    expect_rules(rules, "m --follow --counts -", input)
   })
 }
 
@@ -695,7 +693,7 @@ test "a link to an unsurveyed folder above it leads back down" with scenarios {
 test "a link from another disk to a folder above the mirror leads back to its top" with scenarios {
   with_parent_link("../..", () => {
     expect run_command("m --follow").stdout.contains("Region 1: 2 folders and 2 links\n")
-    expect followed_exclusions() == [
+    expect exclusions("m --follow") == [
       "Exclude /debian/parent/ -> a folder above the mirror",
       "Stored at /here/data/debian/parent",
     ]
@@ -720,8 +718,8 @@ test "one more way in ends the refusal" with scenarios {
     report = run_command("m --follow").stdout
     expect report.starts_with("Surveyed 4 folders and 4 folder links.\n")
     expect report.ends_with("mirror:\n  /d/c/ -> /here/d1\n  /d/ -> /here/d2\n")
-    expect followed_exclusions() == ["Exclude /a/b/ -> /d/", "Stored at /here/d1/x/b"]
-    expect_followed_rules(["/a/b/", "/d/c/x/b/"])
+    expect exclusions("m --follow") == ["Exclude /a/b/ -> /d/", "Stored at /here/d1/x/b"]
+    expect_rules(["/a/b/", "/d/c/x/b/"], "m --follow")
   })
 }
 
@@ -747,29 +745,10 @@ test "whatever moves on another disk, the answer is true of the time before or a
   to = each("d1/0", "d1/z", "d2/z", "m/z", "gone")
   if "{to}/".starts_with("{from}/") { return }
 
-  operation = each(1..=max_file_operations)
   links = [("out", "../d1"), ("../d1/a/on", "/here/d2"), ("../d2/self", ".")]
   with_disk(["m/f", "d1/a/f", "d2/f"], links, () => {
-    before = run_command("m --follow")
-    (during, renamed) = sim.pause_at_file_operation(
-      operation,
-      1m,
-      () => run_command("m --follow"),
-      _ => rename(from, to),
-    )
-
-    expect during == before or during == run_command("m --follow")
-    if operation == max_file_operations { expect renamed is none }
+    expect_answer_from_before_or_after("m --follow", from, to)
   })
-}
-
-// Returns the addresses of the links that a report excludes.
-fn excluded_by(arguments: Str, input: Str = "") -> List<Text> {
-  ended = run_command(arguments, input: input)
-  expect ended.exit_code == 1 and ended.stderr == ""
-  ended.stdout.lines()
-    .filter_map(line => line.strip_prefix("  Exclude "))
-    .map(line => "{line.cut(' ').0}")
 }
 
 test "--keep spares a little-used link, and adds to no count" with scenarios {
@@ -818,14 +797,14 @@ fn with_ring(scene: fn()) {
 
 test "the least used link that isn't kept is excluded" with scenarios {
   (keeps, excluded, affected) = each(
-    ("--keep /a/next", "/b/next/", 5),
-    ("--keep /a/next/next/f", "/c/next/", 9),
-    ("--keep /b/n%65xt/ --keep /a/next/", "/c/next/", 9),
-    ("--keep /a/next/ --keep /b/n%65xt/", "/c/next/", 9),
+    ("--keep /a/next", "/b/next/ -> /c/", 5),
+    ("--keep /a/next/next/f", "/c/next/ -> /a/", 9),
+    ("--keep /b/n%65xt/ --keep /a/next/", "/c/next/ -> /a/", 9),
+    ("--keep /a/next/ --keep /b/n%65xt/", "/c/next/ -> /a/", 9),
   )
   input = "1 /a/next/f\n5 /b/next/f\n9 /c/next/f\n"
   with_ring(() => {
-    expect excluded_by("m --counts - {keeps}", input) == [excluded]
+    expect exclusions("m --counts - {keeps}", input) == ["Exclude {excluded}"]
     report = run_command("m --counts - {keeps}", input: input).stdout
     expect report.contains("Requests affected: {affected} of 15.\n")
   })
@@ -835,7 +814,12 @@ test "a link to another disk can be kept" with scenarios {
   arguments = "m --follow --base /pub/ --keep /pub/docs/iso/x.iso"
   rules = ["/pub/iso/doc/", "/pub/iso/help/", "/pub/docs/iso/doc/", "/pub/docs/iso/help/"]
   with_iso_loop([("iso", "../disk2")], () => {
-    expect excluded_by(arguments) == ["/pub/iso/doc/", "/pub/iso/help/"]
+    expect exclusions(arguments) == [
+      "Exclude /pub/iso/doc/ -> /pub/docs/",
+      "Stored at /here/disk2/doc",
+      "Exclude /pub/iso/help/ -> /pub/docs/",
+      "Stored at /here/disk2/help",
+    ]
     expect_rules(rules, arguments)
   })
 }
@@ -905,7 +889,8 @@ test "a link to an unsurveyed folder above it can't be kept" with scenarios {
 test "an address that would cost a folder its last way in is refused" with scenarios {
   with_disk(["m/f", "d1/x/f", "d2/f"], stranding[..] + [("d", "../d2")], () => {
     expect_clash("m --follow", "/a/b/f")
-    expect excluded_by("m --follow --keep /a/f --keep /d/c/") == ["/a/b/"]
+    expect exclusions("m --follow --keep /a/f --keep /d/c/")
+      == ["Exclude /a/b/ -> /d/", "Stored at /here/d1/x/b"]
   })
 }
 
@@ -1079,19 +1064,9 @@ test "wherever a kept address goes, just the surveyed links on it are kept" with
 test "whatever moves where a kept address leaves the survey, the answer is true before or after"
     with scenarios {
   (from, to) = each(("disk2", "gone"), ("disk2/stable", "gone"), ("m/releases/v2", "m/releases/v3"))
-  operation = each(1..=2 * max_file_operations)
   arguments = "m --robots --keep /iso/stable/manual/"
   with_way_out_and_back(() => {
-    before = run_command(arguments)
-    (during, renamed) = sim.pause_at_file_operation(
-      operation,
-      1m,
-      () => run_command(arguments),
-      _ => rename(from, to),
-    )
-
-    expect during == before or during == run_command(arguments)
-    if operation == 2 * max_file_operations { expect renamed is none }
+    expect_answer_from_before_or_after(arguments, from, to, 2 * max_file_operations)
   })
 }
 
@@ -1119,8 +1094,10 @@ test "the endless path is a loop with the fewest links, so that it opens" with s
 }
 
 test "links that are on no loop once the doomed ones go don't spoil the choice" with scenarios {
-  (way_back, keep) =
-    each((("docs/download", "../releases"), " --keep /latest/manual/"), (("docs/home", ".."), ""))
+  (way_back, shown_target, keep) = each(
+    (("docs/download", "../releases"), "/releases/", " --keep /latest/manual/"),
+    (("docs/home", ".."), "/", ""),
+  )
   var files: List<Text> = ["m/docs/f"], input = ""
   var links: List<(Text, Text)> = [("latest", "releases/v2"), (way_back.0, way_back.1)]
   for n in 1..=9 {
@@ -1135,8 +1112,11 @@ test "links that are on no loop once the doomed ones go don't spoil the choice" 
 
   arguments = "m --counts -{keep}"
   with_disk(files.map(file => file[..]), links.map(link => (link.0[..], link.1[..])), () => {
-    expect excluded_by(arguments, input)
-      == ["/{way_back.0}/", "/releases/v1/v4/", "/releases/v2/v4/"]
+    expect exclusions(arguments, input) == [
+      "Exclude /{way_back.0}/ -> {shown_target}",
+      "Exclude /releases/v1/v4/ -> /releases/v4/",
+      "Exclude /releases/v2/v4/ -> /releases/v4/",
+    ]
     expect run_command(arguments, input: input).stdout
       .contains("Requests affected: 700 of 2,900.\n")
   })

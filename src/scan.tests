@@ -1,30 +1,20 @@
 import file_details
 import system { At, FakeDisk, OpenFile }
 import unix { FileControl, FileInfo }
+import ./fake_disk { make, rename }
 
 with Fs, Disk, FileInfo, FileControl = FakeDisk.new()
 
-// Each line is a folder, or a link as it's stored, as in "m/a/up -> ..".
-fn make(lines: [Str]) {
-  for line in lines {
-    (path, stored) = line.cut_text(" -> ")
-    target = stored else {
-      io.make_folders(system.any_path(path))
-      continue
-    }
-
-    file_details.with_parent(system.any_path(path), (folder, name) => {
-      expect FileControl.any_link_in(target, folder.handle, name) is :done
-    })
-  }
-}
-
-// Lists the links, each with the real path of its target.
+// Lists the links, each with its target. A folder outside the mirror has its real path.
 fn Scan.links(self) -> List<Text> {
   @mirror.edges.filter(edge => edge.is_link()).map(edge => {
-    path = @mirror.path_to(edge.from) + edge.names()
-    "{path.join("/")} -> /{@mirror.path_to(edge.to).join("/")}"
+    "{@place(edge.from)}/{edge.names().join("/")} -> {@place(edge.to)}"
   })
+}
+
+fn Scan.place(self, folder: Size) -> Text {
+  tree = @mirror.outside_tops.get(@mirror.top_of(folder)) else "m"
+  (["{tree}"] + @mirror.path_to(folder)).join("/")
 }
 
 test "links are resolved as Linux resolves them" {
@@ -41,11 +31,11 @@ test "links are resolved as Linux resolves them" {
   found = scan("m")
   expect found.mirror.folder_count() == 4 and found.gaps.is_empty()
   expect found.links() == [
-    "absolute -> /z",
-    "chain -> /a/deep",
-    "out-and-in -> /z",
-    "parent -> /a",
-    "short -> /a/deep",
+    "m/absolute -> m/z",
+    "m/chain -> m/a/deep",
+    "m/out-and-in -> m/z",
+    "m/parent -> m/a",
+    "m/short -> m/a/deep",
   ]
 }
 
@@ -59,20 +49,20 @@ test "links to files and broken links lead nowhere" {
 test "a link above the mirror leads back in, and one beside it leaves" {
   make(["m/a", "m2", "m/a/root -> /", "m/a/beside -> ../../m2", "m/up -> .."])
   found = scan("m")
-  expect found.links() == ["a/root/here/m -> /", "up/m -> /"]
+  expect found.links() == ["m/a/root/here/m -> m", "m/up/m -> m"]
   expect found.outside_links == [OutsideLink { path: ["a", "beside"], target: "/here/m2" }]
 }
 
 test "the mirror may be named through a link" {
   make(["disk/m/a", "disk/m/a/top -> /here/disk/m", "m -> disk/m"])
-  expect scan("m").links() == ["a/top -> /"]
+  expect scan("m").links() == ["m/a/top -> m"]
 }
 
 test "what can't be read is a gap, and the rest is still surveyed" {
   make(["m/closed/inner", "m/open", "m/open/in -> ../closed/inner", "m/open/up -> .."])
   file_details.chmod("m/closed", each(0o000, 0o100))
   found = scan("m")
-  expect found.links() == ["open/up -> /"]
+  expect found.links() == ["m/open/up -> m"]
   expect found.gaps.size == 2 and found.gaps[0].reason is :denied
 }
 
@@ -80,7 +70,7 @@ test "hidden folders and deep ones are surveyed too" {
   deep = "d/".repeat(200)
   make(["m/.cache", "m/.cache/.up -> ..", "m/{deep}", "m/{deep}top -> /here/m"])
   found = scan("m")
-  expect found.links() == [".cache/.up -> /", "{deep}top -> /"] and found.gaps.is_empty()
+  expect found.links() == ["m/.cache/.up -> m", "m/{deep}top -> m"] and found.gaps.is_empty()
 }
 
 const sample = [
@@ -94,7 +84,7 @@ const sample = [
 
 fn Scan.has_whole_sample(self) -> Bool {
   @mirror.folder_count() == 4
-    and @links() == ["a/b/on -> /c", "c/back -> /a", "up/m -> /"]
+    and @links() == ["m/a/b/on -> m/c", "m/c/back -> m/a", "m/up/m -> m"]
     and @outside_links.size == 1
 }
 
@@ -131,7 +121,7 @@ test "a mirror whose links keep changing is a gap" {
   }
 
   found = scan("m")
-  expect found.links() == ["latest -> /b"] and found.gaps == [io.error("m", :changed)]
+  expect found.links() == ["m/latest -> m/b"] and found.gaps == [io.error("m", :changed)]
 }
 
 test "new files and plain folders don't make readings disagree, but a new gap does" {
@@ -151,18 +141,6 @@ test "a folder that can be listed but not entered is a gap" {
   expect scan("m").gaps.map(gap => gap.reason) == [:denied]
 }
 
-// Lists the links of a scan that has followed them. An outside folder has its real path.
-fn Scan.followed_links(self) -> List<Text> {
-  @mirror.edges.filter(edge => edge.is_link()).map(edge => {
-    "{@place(edge.from)}/{edge.names().join("/")} -> {@place(edge.to)}"
-  })
-}
-
-fn Scan.place(self, folder: Size) -> Text {
-  tree = @mirror.outside_tops.get(@mirror.top_of(folder)) else "m"
-  (["{tree}"] + @mirror.path_to(folder)).join("/")
-}
-
 test "a folder that's followed to counts once, whichever target is met first" {
   (first, second) = each(("disk", "disk/a/b"), ("disk/a/b", "disk"))
   make(["m", "disk/a/b/c", "disk/a/b/c/on -> /here/far", "far", "disk2"])
@@ -170,7 +148,7 @@ test "a folder that's followed to counts once, whichever target is met first" {
   found = scan("m", follow: true)
   expect found.is_complete() and found.mirror.folder_count() == 6
   expect found.mirror.outside_tops.values() == ["/here/disk", "/here/far"]
-  expect found.followed_links() == [
+  expect found.links() == [
     "m/1 -> /here/{first}",
     "m/2 -> /here/{second}",
     "m/3 -> /here/{first}",
@@ -183,7 +161,7 @@ test "a link above itself or above the mirror adds nothing, and leads back down"
   make(["data/set/a/b/1 -> ..", "data/set/a/b/2 -> ../../..", "data/set/a/b/3 -> /"])
   found = scan("m", follow: true)
   expect found.is_complete() and found.mirror.folder_count() == 3
-  expect found.followed_links()[2..] == [
+  expect found.links()[2..] == [
     "/here/data/set/a/b/1 -> /here/data/set/a",
     "/here/data/set/a/b/2/set/a -> /here/data/set/a",
     "/here/data/set/a/b/3/here/m -> m",
@@ -206,7 +184,7 @@ test "a target is surveyed even if a folder above it can't be listed" {
   file_details.chmod("disk", 0o100)
   found = scan("m", follow: true)
   expect found.gaps.map(gap => gap.path) == ["/here/disk"]
-  expect found.followed_links().has("/here/disk/a/b/up/a/b -> /here/disk/a/b")
+  expect found.links().has("/here/disk/a/b/up/a/b -> /here/disk/a/b")
 }
 
 test "a link from outside to a folder that the walk didn't see is a gap, with its real path" {
@@ -283,14 +261,6 @@ fn Mover.count_call(edit self) {
   }
 }
 
-fn rename(from: Str, to: Str) {
-  file_details.with_parent(system.any_path(from), (source, name) => {
-    file_details.with_parent(system.any_path(to), (target, new_name) => {
-      expect FileControl.rename_new_in(source.handle, name, target.handle, new_name) is :done
-    })
-  })
-}
-
 fn scan_during(take moves: List<Move>, follow: Bool = false) -> Scan {
   with FileInfo = Mover { moves } { scan("m", follow) }
 }
@@ -315,7 +285,7 @@ test "a file that keeps changing above a deep folder leaves the survey complete"
     to: "m/pub/{n + 1}",
   }))
 
-  expect found.is_complete() and found.links() == ["pub/z/self -> /pub/z"]
+  expect found.is_complete() and found.links() == ["m/pub/z/self -> m/pub/z"]
 }
 
 type Pause = Int where 1 <= it <= 20
@@ -353,7 +323,7 @@ test "a folder that's deleted, along with what it holds, leaves the survey compl
   })
 
   found = scan_during(moves)
-  expect found.is_complete() and found.links().has("a/self -> /a")
+  expect found.is_complete() and found.links().has("m/a/self -> m/a")
 }
 
 test "files and links to them may keep coming and going" {
@@ -372,5 +342,5 @@ test "files and links to them may keep coming and going" {
     to: "m/a/{n + 1}",
   }))
 
-  expect found.is_complete() and found.links() == ["a/self -> /a"]
+  expect found.is_complete() and found.links() == ["m/a/self -> m/a"]
 }
