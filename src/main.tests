@@ -1,39 +1,16 @@
 // These tests run the real main on a simulated machine.
-import file_details
 import random
-import sim
-import system { Disk, Fs }
-import unix { FileControl, FileInfo }
-import server/scenarios { CommandResult, main_host, run_command }
-import ./fake_disk { rename }
-
-// Runs a scene on a machine with these empty files and their folders, and these links, each a path
-// from the folder m and its target.
-fn with_disk(files: [Str], links: [(Str, Str)], scene: fn()) {
-  scenarios.run(main, autostart: false, () => {
-    for path in files { scenarios.write_file(path, "") }
-    main_host().edit_disk(disk => {
-      with Fs, Disk, FileInfo, FileControl = edit disk {
-        for (path, target) in links {
-          file_details.make_symlink(system.any_path(target), system.any_path("m/{path}"))
-        }
-      }
-    })
-
-    scene()
-  })
+import server/scenarios { CommandResult, run_command }
+import ./command/helpers {
+  base_warning, deny, exclusions, expect_answer_from_before_or_after, expect_rules, forbid_listing,
+  max_file_operations, run_during_rename, with_disk,
+}
+import ./command/mirrors {
+  joint_loop, stranding, with_iso_loop, with_mirror, with_parent_link, with_ring,
+  with_way_out_and_back,
 }
 
-// Runs a scene on a machine with the mirror m, which has these links.
-fn with_mirror(links: [(Str, Str)], scene: fn()) {
-  with_disk(["m/docs/index.html", "m/releases/v2/app.tar"], links, scene)
-}
-
-const joint_loop = [
-  ("latest", "releases/v2"),
-  ("docs/download", "../releases"),
-  ("releases/v2/manual", "../../docs"),
-]
+pub fn with_machine(scene: fn()) { scenarios.run(main, autostart: false, scene) }
 
 test "a mirror with no loop, and a mirror that isn't there" with scenarios {
   with_mirror([("latest", "releases/v2")], () => {
@@ -109,7 +86,7 @@ test "a mirror that's partly unreadable isn't called free of loops" with scenari
   rules = "# Incomplete: part of the mirror couldn't be read.\nUser-agent: *\nDisallow:\n"
   stderr = "linktraps: not surveyed: \"m/docs\": access is denied\n"
   with_mirror([("docs/up", "..")], () => {
-    main_host().edit_disk(disk => { disk.denied = ["m/docs"] })
+    deny(["m/docs"])
     expect run_command("m") == CommandResult { exit_code: 3, stdout, stderr }
     expect run_command("m --robots") == CommandResult { exit_code: 3, stdout: rules, stderr }
   })
@@ -134,7 +111,7 @@ test "each unreadable place and each link that leads out is named" with scenario
 
     """
   with_mirror([("a", "/tmp"), ("b", "/tmp")], () => {
-    main_host().edit_disk(disk => { disk.denied = ["m/docs", "m/releases"] })
+    deny(["m/docs", "m/releases"])
     expect run_command("m") == CommandResult { exit_code: 3, stdout, stderr }
   })
 }
@@ -160,7 +137,7 @@ test "a loop that was found doesn't hide that the survey is incomplete" with sce
     """
   stderr = "linktraps: not surveyed: \"m/docs\": access is denied\n"
   with_mirror([("docs/up", ".."), ("releases/v2/all", "..")], () => {
-    main_host().edit_disk(disk => { disk.denied = ["m/docs"] })
+    deny(["m/docs"])
     expect run_command("m") == CommandResult { exit_code: 3, stdout: report, stderr }
     expect run_command("m --robots") == CommandResult { exit_code: 3, stdout: rules, stderr }
   })
@@ -237,42 +214,6 @@ test "another disk that no link leads to is no part of the survey" with scenario
     expect run_command("m")
       == CommandResult { stdout: "Surveyed 3 folders and 0 folder links.\nThey make no loop.\n" }
   })
-}
-
-const max_file_operations = 80  // more than a survey of a small mirror takes
-
-// Runs the command, and renames something just before one of its file operations. The test is run
-// once for each of them.
-fn run_during_rename(
-  arguments: Str,
-  from: Str,
-  to: Str,
-  max_operations: Int = max_file_operations,
-) -> CommandResult {
-  operation = each(1..=max_operations)
-  (during, renamed) = sim.pause_at_file_operation(
-    operation,
-    1m,
-    () => run_command(arguments),
-    _ => main_host().edit_disk(disk => {
-      with Fs, Disk, FileInfo, FileControl = edit disk { rename(from, to) }
-    }),
-  )
-
-  // The last run ends before its pause, so each operation has had its turn.
-  if operation == max_operations { expect renamed is none }
-  during
-}
-
-fn expect_answer_from_before_or_after(
-  arguments: Str,
-  from: Str,
-  to: Str,
-  max_operations: Int = max_file_operations,
-) {
-  before = run_command(arguments)
-  during = run_during_rename(arguments, from, to, max_operations)
-  expect during == before or during == run_command(arguments)
 }
 
 test "a folder that's renamed during the survey doesn't hide its loop" with scenarios {
@@ -466,8 +407,6 @@ const counts_at_pub = """
 
   """
 
-const warning_line = "linktraps: warning: no request passes through a folder link, so the counts didn't affect the choice: check --base\n"
-
 test "a forgotten --base gets a warning, and the same answer" with scenarios {
   report = """
     Surveyed 4 folders and 3 folder links.
@@ -492,16 +431,16 @@ test "a forgotten --base gets a warning, and the same answer" with scenarios {
   input = "{counts_at_pub}{each("", "0 /latest/app.tar\n")}"
   with_mirror(joint_loop, () => {
     expect run_command("m --counts -", input: input)
-      == CommandResult { exit_code: 1, stdout: report, stderr: warning_line }
+      == CommandResult { exit_code: 1, stdout: report, stderr: base_warning }
     expect run_command("m --counts - --robots", input: input)
-      == CommandResult { exit_code: 1, stdout: rules, stderr: warning_line }
+      == CommandResult { exit_code: 1, stdout: rules, stderr: base_warning }
   })
 }
 
 test "a wrong --base gets the warning, and the right one spares the popular link" with scenarios {
   with_mirror(joint_loop, () => {
     wrong = run_command("m --counts - --base /pubx/", input: counts_at_pub)
-    expect wrong.exit_code == 1 and wrong.stderr == warning_line
+    expect wrong.exit_code == 1 and wrong.stderr == base_warning
     right = run_command("m --counts - --base /pub/", input: counts_at_pub)
     expect right.exit_code == 1 and right.stderr == ""
     expect right.stdout.contains("Exclude /pub/docs/download/ ->")
@@ -542,9 +481,9 @@ test "the warning comes last, and a request that leads out doesn't silence it" w
 
     """
   with_mirror([("self", "."), ("iso", "/tmp")], () => {
-    main_host().edit_disk(disk => { disk.denied = ["m/docs"] })
+    deny(["m/docs"])
     ended = run_command("m --counts -", input: "5 /iso/x.iso\n")
-    expect ended.exit_code == 3 and ended.stderr == not_surveyed + warning_line
+    expect ended.exit_code == 3 and ended.stderr == not_surveyed + base_warning
   })
 }
 
@@ -561,23 +500,6 @@ test "--follow changes nothing when no link leads out" with scenarios {
     expect run_command("gone --follow")
       == CommandResult { exit_code: 2, stderr: "linktraps: \"gone\": no such file or folder\n" }
   })
-}
-
-// Returns the lines of a report that name an exclusion or say where it's stored.
-fn exclusions(arguments: Str, input: Str = "") -> List<Text> {
-  ended = run_command(arguments, input: input)
-  expect ended.exit_code == 1 and ended.stderr == ""
-  ended.stdout.lines()
-    .filter(line => line.starts_with("  Exclude ") or line.starts_with("    Stored at "))
-    .map(line => "{line.trim()}")
-}
-
-fn expect_rules(paths: [Str], arguments: Str, input: Str = "") {
-  ended = run_command("{arguments} --robots", input: input)
-  expect ended.exit_code == 1 and ended.stderr == ""
-  lines = ended.stdout.lines().map(line => "{line}")
-  expect lines[0] == "User-agent: *"
-  expect lines[1..].sorted() == paths.map(path => "Disallow: {path}").sorted()
 }
 
 test "--follow surveys each target once, and nothing beside it" with scenarios {
@@ -606,20 +528,6 @@ test "--follow surveys each target once, and nothing beside it" with scenarios {
       expect_rules(["/pub/pool/up/", "/pub/ubuntu/pool/up/"], "m --follow --base /pub/")
     })
   }
-}
-
-const iso_loop = [
-  ("docs/iso", "../../disk2"),
-  ("../disk2/doc", "../m/docs"),
-  ("../disk2/help", "../m/docs"),
-]
-
-fn with_iso_loop(more_links: [(Str, Str)], scene: fn()) {
-  with_disk(["m/docs/f", "disk2/f"], iso_loop[..] + more_links, () => {
-    report = run_command("m --follow").stdout
-    expect report.contains("Found 1 region") and report.contains("Region 1: 2 folders and 3 links")
-    scene()
-  })
 }
 
 test "the only way in to another disk isn't excluded" with scenarios {
@@ -656,13 +564,8 @@ test "a request through a followed link silences the warning" with scenarios {
   with_iso_loop([], () => {
     expect run_command("m --follow --counts -", input: "5 /docs/iso/x.iso\n").stderr == ""
     expect run_command("m --follow --counts -", input: "5 /pub/docs/iso/x.iso\n").stderr
-      == warning_line
+      == base_warning
   })
-}
-
-fn with_parent_link(target: Str, scene: fn()) {
-  links = [("debian", "../data/debian"), ("../data/debian/parent", target)]
-  with_disk(["m/f", "data/debian/README", "data/private/f"], links, scene)
 }
 
 test "a link to an unsurveyed folder above it leads back down" with scenarios {
@@ -700,14 +603,12 @@ test "a link from another disk to a folder above the mirror leads back to its to
   })
 }
 
-const stranding = [("a", "../d1/x"), ("../d1/x/b", "../../d2"), ("../d2/c", "../d1")]
-
 test "a survey that would strand a folder is refused, after any gap is named" with scenarios {
   stderr = "linktraps: can't end every loop and still reach /here/d1\n"
   arguments = "m --follow{each("", " --robots", " --counts -")}"
   with_disk(["m/docs/f", "d1/x/f", "d2/f"], stranding, () => {
     expect run_command(arguments, input: "5 /pub/a/\n") == CommandResult { exit_code: 2, stderr }
-    main_host().edit_disk(disk => { disk.denied = ["m/docs"] })
+    deny(["m/docs"])
     gap = "linktraps: not surveyed: \"m/docs\": access is denied\n"
     expect run_command(arguments) == CommandResult { exit_code: 2, stderr: gap + stderr }
   })
@@ -734,7 +635,7 @@ test "an unreadable place on another disk leaves the survey incomplete" with sce
     """
   stderr = "linktraps: not surveyed: \"/here/disk2/old\": access is denied\n"
   with_disk(["m/f", "disk2/old/f"], [("iso", "../disk2")], () => {
-    main_host().edit_disk(disk => { disk.denied = ["disk2/old"] })
+    deny(["disk2/old"])
     expect run_command("m --follow") == CommandResult { exit_code: 3, stdout, stderr }
   })
 }
@@ -780,19 +681,14 @@ test "a kept address doesn't silence the warning about --base, which stays last"
   arguments = "m --counts - --keep /latest/manual/"
   with_mirror(joint_loop, () => {
     ended = run_command(arguments, input: "40 /docs/faq.html\n")
-    expect ended.exit_code == 1 and ended.stderr == warning_line
+    expect ended.exit_code == 1 and ended.stderr == base_warning
     expect ended.stdout.contains("Exclude /docs/download/ ->")
     expect ended.stdout.contains("Requests affected: 0 of 40.\n")
 
     idle = "linktraps: warning: /lates/ passes through no folder link\n"
     expect run_command("{arguments} --keep /lates/", input: "40 /docs/faq.html\n")
-      == CommandResult { ..ended, stderr: idle + warning_line }
+      == CommandResult { ..ended, stderr: idle + base_warning }
   })
-}
-
-fn with_ring(scene: fn()) {
-  links = [("a/next", "../b"), ("b/next", "../c"), ("c/next", "../a")]
-  with_disk(["m/a/f", "m/b/f", "m/c/f"], links, scene)
 }
 
 test "the least used link that isn't kept is excluded" with scenarios {
@@ -915,15 +811,6 @@ test "a request that turns sideways after a link above counts for that link alon
   })
 }
 
-// Visitors can still pass through the folder.
-fn forbid_listing(path: Str) {
-  main_host().edit_disk(disk => {
-    with Fs, Disk, FileInfo, FileControl = edit disk {
-      file_details.chmod(system.any_path(path), 0o111)
-    }
-  })
-}
-
 test "an address is kept past a folder that can't be listed" with scenarios {
   links = [
     ("latest", "releases/v2"),
@@ -967,11 +854,6 @@ test "an address is kept past a folder that can't be listed" with scenarios {
       == CommandResult { exit_code: 3, stdout: rules, stderr }
     expect run_command("m").stderr == stderr
   })
-}
-
-fn with_way_out_and_back(scene: fn()) {
-  links = joint_loop[..] + [("iso", "../disk2"), ("../disk2/stable", "../m/releases/v2")]
-  with_disk(["m/docs/f", "m/releases/v2/f", "disk2/f"], links, scene)
 }
 
 test "an address is kept out of the mirror and back, though counts and rules stop" with scenarios {
