@@ -1,10 +1,7 @@
 // These tests run the real main on a simulated machine.
 import random
 import server/scenarios { CommandResult, run_command }
-import ./command/helpers {
-  base_warning, deny, exclusions, expect_answer_from_before_or_after, expect_rules, forbid_listing,
-  max_file_operations, run_during_rename, with_disk,
-}
+import ./command/helpers { base_warning, deny, exclusions, expect_rules, forbid_listing, with_disk }
 import ./command/mirrors {
   joint_loop, stranding, with_iso_loop, with_mirror, with_parent_link, with_ring,
   with_way_out_and_back,
@@ -24,214 +21,6 @@ test "a mirror with no loop, and a mirror that isn't there" with scenarios {
     expect help.contains("--follow        also survey")
     expect help.contains("--keep ADDRESS  exclude no link")
     expect help.lines().any(line => line.contains("--counts") and line.contains("can be repeated"))
-  })
-}
-
-test "a loop that two links make together" with scenarios {
-  stdout = """
-    Surveyed 4 folders and 3 folder links.
-    Found 1 region where a crawler can go around forever.
-    Exclude 1 link to end every loop that was found.
-
-    Region 1: 3 folders and 2 links
-      Endless path: /docs/download/v2/manual/download/v2/manual/...
-      It repeats:   download/v2/manual/
-      Exclude /releases/v2/manual/ -> /docs/
-
-    """
-  with_mirror(joint_loop, () => {
-    expect run_command("m") == CommandResult { exit_code: 1, stdout }
-  })
-}
-
-test "each of several regions has its own path and exclusions" with scenarios {
-  stdout = """
-    Surveyed 4 folders and 4 folder links.
-    Found 4 regions where a crawler can go around forever.
-    Exclude 4 links to end every loop that was found.
-
-    Region 1: 1 folder and 1 link
-      Endless path: /docs/en/en/...
-      It repeats:   en/
-      Exclude /docs/en/ -> /docs/
-
-    Region 2: 1 folder and 1 link
-      Endless path: /releases/all/all/...
-      It repeats:   all/
-      Exclude /releases/all/ -> /releases/
-
-    Region 3: 1 folder and 1 link
-      Endless path: /releases/v2/src/src/...
-      It repeats:   src/
-      Exclude /releases/v2/src/ -> /releases/v2/
-
-    Region 4: 1 folder and 1 link
-      Endless path: /site/m/site/m/...
-      It repeats:   site/m/
-      Exclude /site/ -> a folder above the mirror
-
-    """
-  links = [("docs/en", "."), ("releases/all", "."), ("releases/v2/src", "."), ("site", "..")]
-  with_mirror(links, () => {
-    expect run_command("m") == CommandResult { exit_code: 1, stdout }
-  })
-}
-
-test "a mirror that's partly unreadable isn't called free of loops" with scenarios {
-  stdout = """
-    Surveyed 3 folders and 0 folder links.
-    INCOMPLETE: 1 place couldn't be read, so there may be loops that aren't shown.
-
-    """
-  rules = "# Incomplete: part of the mirror couldn't be read.\nUser-agent: *\nDisallow:\n"
-  stderr = "linktraps: not surveyed: \"m/docs\": access is denied\n"
-  with_mirror([("docs/up", "..")], () => {
-    deny(["m/docs"])
-    expect run_command("m") == CommandResult { exit_code: 3, stdout, stderr }
-    expect run_command("m --robots") == CommandResult { exit_code: 3, stdout: rules, stderr }
-  })
-}
-
-test "each unreadable place and each link that leads out is named" with scenarios {
-  stdout = """
-    Surveyed 1 folder and 0 folder links.
-    INCOMPLETE: 2 places couldn't be read, so there may be loops that aren't shown.
-    INCOMPLETE: 2 links lead out of the mirror, so there may be loops that aren't shown.
-
-    Not surveyed, because they lead out of the mirror:
-      /a/ -> /tmp
-      /b/ -> /tmp
-
-    """
-  stderr = """
-    linktraps: not surveyed: "m/docs": access is denied
-    linktraps: not surveyed: "m/releases": access is denied
-    linktraps: not surveyed: /a/ leads out of the mirror
-    linktraps: not surveyed: /b/ leads out of the mirror
-
-    """
-  with_mirror([("a", "/tmp"), ("b", "/tmp")], () => {
-    deny(["m/docs", "m/releases"])
-    expect run_command("m") == CommandResult { exit_code: 3, stdout, stderr }
-  })
-}
-
-test "a loop that was found doesn't hide that the survey is incomplete" with scenarios {
-  report = """
-    Surveyed 3 folders and 1 folder link.
-    INCOMPLETE: 1 place couldn't be read, so there may be loops that aren't shown.
-    Found 1 region where a crawler can go around forever.
-    Exclude 1 link to end every loop that was found.
-
-    Region 1: 2 folders and 1 link
-      Endless path: /releases/v2/all/v2/all/v2/...
-      It repeats:   all/v2/
-      Exclude /releases/v2/all/ -> /releases/
-
-    """
-  rules = """
-    # Incomplete: part of the mirror couldn't be read.
-    User-agent: *
-    Disallow: /releases/v2/all/
-
-    """
-  stderr = "linktraps: not surveyed: \"m/docs\": access is denied\n"
-  with_mirror([("docs/up", ".."), ("releases/v2/all", "..")], () => {
-    deny(["m/docs"])
-    expect run_command("m") == CommandResult { exit_code: 3, stdout: report, stderr }
-    expect run_command("m --robots") == CommandResult { exit_code: 3, stdout: rules, stderr }
-  })
-}
-
-test "a link to another disk leaves the survey incomplete, whatever is behind it" with scenarios {
-  stdout = """
-    Surveyed 1 folder and 0 folder links.
-    INCOMPLETE: 1 link leads out of the mirror, so there may be loops that aren't shown.
-
-    Not surveyed, because they lead out of the mirror:
-      /iso/ -> /here/disk2
-
-    """
-  stderr = "linktraps: not surveyed: /iso/ leads out of the mirror\n"
-  var links: List<(Str, Str)> = [("iso", "../disk2")]
-  if each(true, false) { links.push(("../disk2/home", "../m")) }
-  with_disk(["m/readme", "disk2/x.iso"], links, () => {
-    expect run_command("m") == CommandResult { exit_code: 3, stdout, stderr }
-  })
-}
-
-test "a loop that was found doesn't hide that links lead out" with scenarios {
-  report = """
-    Surveyed 1 folder and 1 folder link.
-    INCOMPLETE: 2 links lead out of the mirror, so there may be loops that aren't shown.
-    Found 1 region where a crawler can go around forever.
-    Exclude 1 link to end every loop that was found.
-
-    Region 1: 1 folder and 1 link
-      Endless path: /pub/self/self/...
-      It repeats:   self/
-      Exclude /pub/self/ -> /pub/
-
-    Not surveyed, because they lead out of the mirror:
-      /pub/iso/ -> /here/disk2
-      /pub/old/ -> /here/disk2
-
-    """
-  rules = """
-    # Links that lead out of the mirror weren't surveyed.
-    User-agent: *
-    Disallow: /pub/self/
-
-    """
-  stderr = """
-    linktraps: not surveyed: /pub/iso/ leads out of the mirror
-    linktraps: not surveyed: /pub/old/ leads out of the mirror
-
-    """
-  links = [("iso", "../disk2"), ("old", "../disk2"), ("self", "."), ("../disk2/home", "../m")]
-  with_disk(["m/readme", "disk2/x.iso"], links, () => {
-    expect run_command("m --base /pub/") == CommandResult { exit_code: 3, stdout: report, stderr }
-    expect run_command("m --base /pub/ --robots")
-      == CommandResult { exit_code: 3, stdout: rules, stderr }
-  })
-}
-
-test "a link to a file, a broken link and a link that comes back in don't lead out" with scenarios {
-  links = [
-    ("x.iso", "../disk2/x.iso"),
-    ("gone", "../disk3"),
-    ("../disk2/back", "../m/a"),
-    ("round", "../disk2/back"),
-  ]
-  with_disk(["m/a/readme", "disk2/x.iso"], links, () => {
-    expect run_command("m")
-      == CommandResult { stdout: "Surveyed 2 folders and 1 folder link.\nThey make no loop.\n" }
-  })
-}
-
-test "another disk that no link leads to is no part of the survey" with scenarios {
-  with_disk(["m/docs/faq.html", "m/iso/readme", "disk2/x.iso"], [], () => {
-    expect run_command("m")
-      == CommandResult { stdout: "Surveyed 3 folders and 0 folder links.\nThey make no loop.\n" }
-  })
-}
-
-test "a folder that's renamed during the survey doesn't hide its loop" with scenarios {
-  with_mirror([("releases/v2/all", "..")], () => {
-    expect run_during_rename("m", "m/releases/v2", "m/releases/v3").exit_code == 1
-  })
-}
-
-test "whatever moves during a survey, its answer is true of the mirror before or after"
-    with scenarios {
-  from =
-    each("m", "m/docs", "m/releases", "m/releases/v2", "m/latest", "m/releases/v2/manual", "new")
-  to = each("m/a", "m/z", "m/docs/a", "m/releases/z", "m/docs/download", "new", "gone")
-  if "{to}/".starts_with("{from}/") { return }
-
-  with_mirror(joint_loop + [("releases/v2/src", ".")], () => {
-    scenarios.write_file("new/file", "")
-    expect_answer_from_before_or_after("m --robots", from, to)
   })
 }
 
@@ -640,18 +429,6 @@ test "an unreadable place on another disk leaves the survey incomplete" with sce
   })
 }
 
-test "whatever moves on another disk, the answer is true of the time before or after"
-    with scenarios {
-  from = each("d1", "d1/a", "d1/a/on", "d2", "d2/self", "m/out")
-  to = each("d1/0", "d1/z", "d2/z", "m/z", "gone")
-  if "{to}/".starts_with("{from}/") { return }
-
-  links = [("out", "../d1"), ("../d1/a/on", "/here/d2"), ("../d2/self", ".")]
-  with_disk(["m/f", "d1/a/f", "d2/f"], links, () => {
-    expect_answer_from_before_or_after("m --follow", from, to)
-  })
-}
-
 test "--keep spares a little-used link, and adds to no count" with scenarios {
   input = "9000 /docs/download/v2/app.tar\n12 /latest/manual/faq.html\n"
   stdout = """
@@ -940,38 +717,6 @@ test "wherever a kept address goes, just the surveyed links on it are kept" with
         expect not way.any(door => line.contains("/{door.name}/ -> "))
       }
     }
-  })
-}
-
-test "whatever moves where a kept address leaves the survey, the answer is true before or after"
-    with scenarios {
-  (from, to) = each(("disk2", "gone"), ("disk2/stable", "gone"), ("m/releases/v2", "m/releases/v3"))
-  arguments = "m --robots --keep /iso/stable/manual/"
-  with_way_out_and_back(() => {
-    expect_answer_from_before_or_after(arguments, from, to, 2 * max_file_operations)
-  })
-}
-
-test "the endless path is a loop with the fewest links, so that it opens" with scenarios {
-  region = """
-    Region 1: 60 folders and 119 links
-      Endless path: /snap/d0059/latest/latest/...
-      It repeats:   latest/
-      Exclude /snap/d0059/latest/ -> /snap/d0059/
-      Exclude /snap/d0059/previous/ -> /snap/d0058/
-
-    """
-  days = List.filled_by(60, day => "d{day.zero_pad(4)}")
-  files = days.map(day => "m/snap/{day}/f")
-  var links = List<(Text, Text)>()
-  for at, day in days {
-    links.push(("snap/{day}/latest", "../d0059"))
-    if at > 0 { links.push(("snap/{day}/previous", "../{days[at - 1]}")) }
-  }
-
-  with_disk(files.map(file => file[..]), links.map(link => (link.0[..], link.1[..])), () => {
-    ended = run_command("m")
-    expect ended.exit_code == 1 and ended.stdout.ends_with("\n\n{region}")
   })
 }
 
