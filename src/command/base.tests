@@ -10,6 +10,27 @@ const counts_at_pub = """
 
   """
 
+test "--base may have a host, and may be spelled in another way than the counts" with scenarios {
+  input = """
+    5 http://example.org/a%20b/c%2B%2B/readme
+    3 /a%20b/c++
+    2 /a%20b/c/
+    1 /a%20b/c++/../x
+
+    """
+  stdout = """
+    Surveyed 1 folder and 0 folder links.
+    They make no loop.
+    Requests affected: 0 of 11.
+    Requests that aren't for an address under /a%20b/c++/: 3.
+
+    """
+  with_disk(["m/readme"], [], () => {
+    expect run_command("m --base 'http://example.org/a b/c++' --counts -", input: input)
+      == CommandResult { stdout }
+  })
+}
+
 test "a forgotten --base gets a warning, and the same answer" with scenarios {
   report = """
     Surveyed 4 folders and 3 folder links.

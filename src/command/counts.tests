@@ -3,6 +3,9 @@ import server/scenarios { CommandResult, run_command }
 import ./helpers { exclusions, with_disk }
 import ./mirrors { joint_loop, with_mirror }
 
+// How the report begins for a mirror with one subfolder and no link.
+const two_folders = "Surveyed 2 folders and 0 folder links.\nThey make no loop.\n"
+
 table Source | argument: Str {
   monday     | "mon"
   tuesday    | "tue"
@@ -82,6 +85,62 @@ test "links that are on no loop once the doomed ones go don't spoil the choice" 
     ]
     expect run_command(arguments, input: input).stdout
       .contains("Requests affected: 700 of 2,900.\n")
+  })
+}
+
+test "a request may go above a mirror that's named through a link" with scenarios {
+  stdout = """
+    Surveyed 1 folder and 1 folder link.
+    Found 1 region where a crawler can go around forever.
+    Exclude 1 link to end every loop that was found.
+    Requests affected: 7 of 7.
+
+    Region 1: 1 folder and 1 link
+      Endless path: /up/m/up/m/...
+      It repeats:   up/m/
+      Exclude /up/ -> a folder above the mirror
+        It affects 7 requests for 2 addresses.
+          4  /up/m/up/f
+
+    """
+
+  // The links are given from the folder m, which has no other part in this.
+  with_disk(["m/f", "www/m/f"], [("../site", "www/m"), ("../www/m/up", "..")], () => {
+    expect run_command("site --counts - --top 1", input: "4 /up/m/up/f\n3 /up/other/\n")
+      == CommandResult { exit_code: 1, stdout }
+  })
+}
+
+test "blank lines are skipped, and an address that makes no sense is tallied" with scenarios {
+  input = "5 /docs/\r\n\r\n  7\t/docs/faq.html\r\n3 -\n2 /docs/%zz\n4 /../x\n1\n"
+  totals = "Requests affected: 0 of 22.\nRequests that aren't for an address under /: 10.\n"
+  with_disk(["m/docs/faq.html"], [], () => {
+    expect run_command("m --counts -", input: input)
+      == CommandResult { stdout: two_folders + totals }
+  })
+}
+
+test "a file that's named twice counts twice, and one may be empty" with scenarios {
+  with_disk(["m/docs/faq.html", "empty"], [], () => {
+    scenarios.write_file("mon", "600 /docs/faq.html")
+    expect run_command("m --counts mon --counts empty --counts mon")
+      == CommandResult { stdout: two_folders + "Requests affected: 0 of 1,200.\n" }
+  })
+}
+
+test "a bad line gives no rules, and its number allows for skipped ones" with scenarios {
+  with_disk(["m/docs/faq.html"], [], () => {
+    scenarios.write_file("mon", "5 /docs/\n")
+    ended = run_command("m --robots --counts mon --counts -", input: "# Tuesday\n\n-1 /docs/\n")
+    expect ended.exit_code == 2 and ended.stdout == ""
+    expect ended.stderr.starts_with("linktraps: line 3 of standard input: ")
+  })
+}
+
+test "a missing file of counts is named before the mirror is read" with scenarios {
+  with_disk(["m/docs/faq.html"], [], () => {
+    expect run_command("gone --counts missing")
+      == CommandResult { exit_code: 2, stderr: "linktraps: \"missing\": no such file or folder\n" }
   })
 }
 

@@ -217,6 +217,21 @@ test "an address is kept past a folder that can't be listed" with scenarios {
   })
 }
 
+test "an address is kept past a folder on another disk that can't be listed" with scenarios {
+  links = [("o", "../d"), ("../d/x/y/z", "../../../m/a"), ("a/to-b", "../b"), ("b/to-a", "../a")]
+  (keep, excluded, affected) =
+    each((" --keep /o/x/y/z/to-b/", "/b/to-a/ -> /a/", 9), ("", "/a/to-b/ -> /b/", 1))
+  with_disk(["m/a/f", "m/b/f", "d/x/y/f"], links, () => {
+    forbid_listing("d/x")
+    ended = run_command("m --follow --counts -{keep}", input: "1 /a/to-b/f\n9 /b/to-a/f\n")
+    expect ended.exit_code == 3
+    expect ended.stderr == "linktraps: not surveyed: \"/here/d/x\": access is denied\n"
+    expect ended.stdout.starts_with("Surveyed 5 folders and 3 folder links.\n")
+    expect ended.stdout.contains("Exclude 1 link") and ended.stdout.contains("Exclude {excluded}\n")
+    expect ended.stdout.contains("Requests affected: {affected} of 10.\n")
+  })
+}
+
 test "an address is kept out of the mirror and back, though counts and rules stop" with scenarios {
   input = "9000 /docs/download/v2/app.tar\n12 /latest/manual/faq.html\n"
   arguments = "m --counts - --keep /iso/stable/manual/"

@@ -76,6 +76,29 @@ test "the endless path is a loop with the fewest links, so that it opens" with s
   })
 }
 
+test "the loop with the fewest links is shown, though another has fewer names" with scenarios {
+  stdout = """
+    Surveyed 6 folders and 3 folder links.
+    Found 1 region where a crawler can go around forever.
+    Exclude 2 links to end every loop that was found.
+    Requests affected: 0 of 5.
+
+    Region 1: 5 folders and 3 links
+      Endless path: /b/c/d/e/up/c/d/e/up/c/d/e/...
+      It repeats:   up/c/d/e/
+      Exclude /b/c/d/e/up/ -> /b/
+        It affects no requests.
+      Exclude /b/y/ -> /a/
+        It affects no requests.
+
+    """
+  links = [("a/x", "../b"), ("b/y", "../a"), ("b/c/d/e/up", "../../..")]
+  with_disk(["m/a/f", "m/b/c/d/e/f"], links, () => {
+    expect run_command("m --counts -", input: "5 /a/x/f\n")
+      == CommandResult { exit_code: 1, stdout }
+  })
+}
+
 test "a link to a file, a broken link and a link that comes back in don't lead out" with scenarios {
   links = [
     ("x.iso", "../disk2/x.iso"),
