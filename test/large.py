@@ -1,6 +1,7 @@
 #!/usr/bin/env python3
 # Runs large mirrors of the shapes that are hardest for the search. SIZE sets the number of folders.
-import os, random, shutil, subprocess, time
+import os, random, shutil
+from large_mirrors import make_links, timed_survey
 
 SIZE = int(os.environ.get("SIZE", 10_000))
 rng = random.Random(1)
@@ -44,19 +45,12 @@ def braid():
 
 for shape in [packages, ring, hub, snapshots, tangle, braid]:
     links, expected = shape()
+    make_links("m", [(path, target) for path, target, _ in links])
     with open("counts", "w") as counts:
-        for path, target, requests in links:
-            folder = os.path.dirname(f"m/{path}")
-            os.makedirs(folder, exist_ok=True)
-            os.makedirs(f"m/{target}", exist_ok=True)
-            os.symlink("../" * path.count("/") + target, f"m/{path}")
-            counts.write(f"{requests} /{path}/file\n")
+        counts.writelines(f"{requests} /{path}/file\n" for path, _, requests in links)
 
-    start = time.monotonic()
-    command = [os.environ["PROGRAM"], "m", "--counts", "counts"]
-    run = subprocess.run(command, capture_output=True, text=True, timeout=300)
-    excluded = run.stdout.count("\n  Exclude /")
-    print(f"{shape.__name__}: {excluded} of {len(links)} links, {time.monotonic() - start:.1f} s")
-    assert (run.returncode, run.stderr) == (1, ""), run.stderr
-    assert expected in (None, excluded)
+    run = timed_survey("m", "--counts", "counts")
+    print(f"{shape.__name__}: {len(run.excluded)} of {len(links)} links, {run.seconds:.1f} s")
+    assert (run.exit_code, run.stderr) == (1, ""), run.stderr
+    assert expected in (None, len(run.excluded))
     shutil.rmtree("m")

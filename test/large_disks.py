@@ -1,6 +1,7 @@
 #!/usr/bin/env python3
 # Times --follow on a web root of SIZE links to another disk, against the same folders inside it.
-import os, random, shutil, subprocess, time
+import os, random, shutil
+from large_mirrors import make_links, timed_survey
 
 SIZE = int(os.environ.get("SIZE", 5_000))
 rng = random.Random(1)
@@ -16,30 +17,27 @@ SHAPES = {
 }
 
 
-def timed(expected, *arguments):
-    start = time.monotonic()
-    run = subprocess.run([os.environ["PROGRAM"], *arguments], capture_output=True, text=True, timeout=300)
-    assert (run.returncode, run.stderr) == (expected != 0, ""), run.stderr
-    assert expected in (None, run.stdout.count("\n  Exclude /"))
-    return time.monotonic() - start, run.stdout
+def checked_survey(expected, *arguments):
+    run = timed_survey(*arguments)
+    assert (run.exit_code, run.stderr) == (expected != 0, ""), run.stderr
+    assert expected in (None, len(run.excluded))
+    return run
 
 
 for shape, (links_in, expected) in SHAPES.items():
-    os.mkdir("m")
     for n in range(SIZE):
         os.makedirs(f"disk/{n}/pool")
-        os.symlink(f"../disk/{n}", f"m/{n}")
-        for name, target in links_in(n):
-            os.symlink(os.path.join("../" * (name.count("/") + 1), target), f"disk/{n}/{name}")
-    outside, report = timed(expected, "m", "--follow")
-    assert report.startswith(f"Surveyed {2 * SIZE + 1:,} folders")
-    assert report.partition("Followed out of the mirror:\n")[2].count("\n") == SIZE
+    make_links(".", [(f"m/{n}", f"disk/{n}") for n in range(SIZE)])
+    make_links("disk", [(f"{n}/{name}", target) for n in range(SIZE) for name, target in links_in(n)])
+    outside = checked_survey(expected, "m", "--follow")
+    assert outside.stdout.startswith(f"Surveyed {2 * SIZE + 1:,} folders")
+    assert outside.stdout.partition("Followed out of the mirror:\n")[2].count("\n") == SIZE
 
     shutil.rmtree("m")
     os.rename("disk", "m")
-    inside, _ = timed(expected, "m")
+    inside = checked_survey(expected, "m")
     shutil.rmtree("m")
-    print(f"{shape}: {outside:.2f} s outside, {inside:.2f} s inside")
+    print(f"{shape}: {outside.seconds:.2f} s outside, {inside.seconds:.2f} s inside")
 
     # This allows for a busy machine, but not for work that grows with the square of the links.
-    assert outside < 3 * inside + 2
+    assert outside.seconds < 3 * inside.seconds + 2

@@ -1,6 +1,7 @@
 #!/usr/bin/env python3
 # Times --keep on mirrors of SIZE folders with up to KEEPS addresses, against the same mirrors without.
-import os, random, shutil, subprocess, time
+import os, random, shutil
+from large_mirrors import make_links, timed_survey
 
 SIZE = int(os.environ.get("SIZE", 5_000))
 KEEPS = int(os.environ.get("KEEPS", SIZE))
@@ -36,24 +37,17 @@ def disks():
     return links, [f"/{n}/next/" for n in range(1, SIZE)][-KEEPS:], 1
 
 
-def timed(keeps, exit_code):
-    command = [os.environ["PROGRAM"], "m", "--follow", *(f"--keep={path}" for path in keeps)]
-    start = time.monotonic()
-    run = subprocess.run(command, capture_output=True, text=True, timeout=300)
-    seconds = time.monotonic() - start
-    assert run.returncode == exit_code and (run.stdout if exit_code == 2 else run.stderr) == "", run.stderr
-    excluded = {line.split()[1] for line in run.stdout.splitlines() if line.startswith("  Exclude /")}
-    assert not excluded & set(keeps)
-    return seconds
+def seconds_keeping(keeps, exit_code):
+    run = timed_survey("m", "--follow", *(f"--keep={path}" for path in keeps))
+    assert run.exit_code == exit_code and (run.stdout if exit_code == 2 else run.stderr) == "", run.stderr
+    assert not set(run.excluded) & set(keeps)
+    return run.seconds
 
 
 for shape in [pairs, ring, whole_ring, snapshots, disks]:
     links, keeps, exit_code = shape()
-    for path, target in links:
-        os.makedirs(os.path.dirname(path), exist_ok=True)
-        os.makedirs(target, exist_ok=True)
-        os.symlink("../" * path.count("/") + target, path)
-    plain, keeping = timed([], 1), timed(keeps, exit_code)
+    make_links(".", links)
+    plain, keeping = seconds_keeping([], 1), seconds_keeping(keeps, exit_code)
     print(f"{shape.__name__}: {keeping:.2f} s with {len(keeps)} kept, {plain:.2f} s with none")
     assert keeping < 3 * plain + 5
     for folder in os.listdir():
