@@ -21,10 +21,10 @@ def start_mirror():
     os.chdir("m")
 
 
-def exit_code():
-    run = subprocess.run([os.environ["PROGRAM"], "m"], cwd=HERE, capture_output=True, timeout=60)
+def survey(*options):
+    run = subprocess.run([os.environ["PROGRAM"], "m", *options], cwd=HERE, capture_output=True, timeout=60)
     assert (b"INCOMPLETE" in run.stdout) == (b"not surveyed" in run.stderr) == (run.returncode == 3)
-    return run.returncode
+    return run
 
 
 # A link to itself leads nowhere, but Linux's error is of the same kind as for a path that's too long.
@@ -32,14 +32,28 @@ for size, target, expected in [(4095, ".", 1), (4096, ".", 3), (4095, "up", 0), 
     start_mirror()
     descend(b"up", size)
     os.symlink(target, "up")
-    assert exit_code() == expected, (size, target)
+    assert survey().returncode == expected, (size, target)
+
+# A link that's far past the limit is named, and a loop elsewhere doesn't make the survey complete.
+start_mirror()
+for name in ["d" * 200] * 25:
+    os.mkdir(name)
+    os.chdir(name)
+os.symlink("..", "up")
+run = survey()
+assert run.returncode == 3 and b"INCOMPLETE: 1 place" in run.stdout, run
+assert b'not surveyed: "m/ddd' in run.stderr, run
+os.symlink(".", HERE + b"/m/self")
+run = survey()
+assert run.returncode == 3 and b"INCOMPLETE: 1 place" in run.stdout, run
+assert b"Exclude /self/ -> /" in run.stdout, run
 
 # This link's own path fits, and that of the folder behind it doesn't.
 start_mirror()
 descend(b"in", 4095)
 os.mkdir("d" * 200)
 os.symlink("d" * 200, "in")
-assert exit_code() == 3
+assert survey().returncode == 3
 
 # A kept address may pass through that folder, and back to a link that would have been excluded.
 os.symlink(HERE + b"/m/b", "in/back")
@@ -48,7 +62,7 @@ for folder, other in ["ab", "ba"]:
     os.mkdir(f"{HERE.decode()}/m/{folder}")
     os.symlink(f"../{other}", f"{HERE.decode()}/m/{folder}/to-{other}")
 for keep, excluded in [("/", b"/b/to-a/"), ("/long/back/to-a/", b"/a/to-b/")]:
-    run = subprocess.run([os.environ["PROGRAM"], "m", "--keep", keep], cwd=HERE, capture_output=True, timeout=60)
+    run = survey("--keep", keep)
     assert run.returncode == 3 and b"Exclude " + excluded in run.stdout, run.stdout
 
 # Folders are found at any depth, on the way down and back up, with few files open.
