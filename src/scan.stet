@@ -3,7 +3,7 @@
 import io
 import system { FsError }
 import ./mirror { Edge, EdgeKind, Mirror, top }
-import ./walk { Snags, steps_along, walk }
+import ./walk { Snags, steps_along, walk, walk_outside }
 
 // `path` is from the top of the mirror, and `target` is the real, absolute path of a folder.
 pub data OutsideLink { path: List<Text>, target: Text }
@@ -151,16 +151,12 @@ fn leads_out(target: Str, root_names: [Text]) -> Bool {
 fn Outside.read_tree(edit self, real_path: Str, edit snags: Snags) {
   if not @folders.add(real_path) { return }
 
-  // With --follow, the operator asks for whatever the links lead to.
-  tree = io.Folder.open_to_read(system.any_path(real_path)) catch e { return snags.gaps.push(e) }
-  walk(tree, real_path, edit snags, entry => {
+  walk_outside(real_path, edit snags, entry => {
     path = "{real_path}/{entry.path}"
     target = entry.target else return @folders.add(path)
     @links.push((path, target))
     false
-  }) catch e {
-    snags.gaps.push(e)
-  }
+  })
 }
 
 // Adds the folders in byte order, which puts each after its parent, and returns their numbers.
@@ -198,7 +194,7 @@ fn Scan.add_link(
         if @mirror.top_of(link.from) == top {
           root_folder.error(link.path, reason)
         } else {
-          io.error(system.any_path(link.path), reason)
+          io.Error { path: link.path, reason }
         }
       )
       return

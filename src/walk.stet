@@ -83,6 +83,13 @@ pub fn walk(root: io.Folder, real_root: Str, edit snags: Snags, visit: fn(Entry)
   }
 }
 
+// Walks the target of a link that leads out of the mirror. If it can't be listed, that's a gap.
+pub fn walk_outside(real_root: Str, edit snags: Snags, visit: fn(Entry) -> Bool) {
+  // With --follow, the operator asks for whatever the links lead to.
+  root = io.Folder.open_to_read(system.any_path(real_root)) catch e { return snags.gaps.push(e) }
+  walk(root, real_root, edit snags, visit) catch e { snags.gaps.push(e) }
+}
+
 // The new base takes the place of the last, if the one before that is near enough.
 fn keep_open(edit bases: List<Base>, take base: Base) {
   before_last = bases.get(bases.size - 2)?.path_size else 0
