@@ -1,4 +1,5 @@
-import ./samples { mirror_of, names_in }
+import ./real_paths { names_in }
+import ./samples { mirror_of }
 
 test "a folder is found by its real path, and not through a link" {
   mirror = mirror_of(["a/b", "c/to-a -> /a"])

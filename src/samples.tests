@@ -1,10 +1,7 @@
 // Mirrors for the other tests to use.
 import random
 import ./mirror { Edge, Mirror, top }
-
-pub fn names_in(path: Str) -> List<Text> {
-  path.split('/').filter(name => not name.is_empty()).map(name => "{name}")
-}
+import ./real_paths { names_in }
 
 fn make_folders(edit mirror: Mirror, names: [Text]) -> Size {
   var folder: Size = top
