@@ -59,6 +59,8 @@ pub spec fn is_on_a_kept_address(kept: [KeptAddress], scan: Scan, link: Int) -> 
 
 // Returns whether each edge is a link that one of the addresses passes through.
 pub fn kept_links(scan: Scan, kept: [KeptAddress]) -> List<Bool> {
+  claim never panics
+  claim terminates
   claim result.size == scan.mirror.edges.size
   claim if has_distinct_names(scan.mirror.edges) {
     every at in 0..result.size { result[at] == is_on_a_kept_address(kept, scan, at) }
@@ -73,9 +75,7 @@ pub fn kept_links(scan: Scan, kept: [KeptAddress]) -> List<Bool> {
 pub proof fn order_is_ignored(scan: Scan, a: List<KeptAddress>, b: List<KeptAddress>) {
   require has_distinct_names(scan.mirror.edges)
   require a.all(each => b.has(each)), b.all(each => a.has(each))
-  claim if kept_links(scan, a) returns first {
-    if kept_links(scan, b) returns second { first == second }
-  }
+  claim kept_links(scan, a) == kept_links(scan, b)
 }
 
 // Names the first address that leaves no choice. All of them together have to leave none.

@@ -1,10 +1,11 @@
 import ./samples { links_named, mirror_of }
+import ./scan { scan_of }
 
 const ring = ["a/x -> /b", "b/y -> /c", "c/z -> /a", "é -> /a", "self -> /"]
 
 fn keeps(arguments: [Text], names: [Str]) -> Bool {
   mirror = mirror_of(ring)
-  kept_links(Scan { mirror }, read_kept(arguments, ["pub"])) == links_named(mirror, names)
+  kept_links(scan_of(mirror), read_kept(arguments, ["pub"])) == links_named(mirror, names)
 }
 
 test "an address is read as in the counts" {
@@ -27,7 +28,7 @@ test "an address that's malformed or outside the base is refused" {
 }
 
 test "the first address that leaves no choice is named" {
-  scan = Scan { mirror: mirror_of(ring) }
+  scan = scan_of(mirror_of(ring))
   expect first_clash(scan, read_kept(["/a/x", "/self/", "/b/y/z"], []))
     == CantKeep { typed: "/self/", problem: :clashes }
   expect first_clash(scan, read_kept(["/a/x", "/é", "/b/y/z", "/self/"], []))

@@ -1,10 +1,10 @@
 import ./mirror { Mirror, top }
 import ./samples { Sketch, mirror_of }
-import ./scan { Scan }
+import ./scan { scan_of }
 import ./traffic { Traffic }
 
 fn survey_of(take mirror: Mirror, base: List<Text> = []) -> Survey {
-  Survey.new(Scan { mirror }, Traffic.new(base), [])
+  Survey.new(scan_of(mirror), Traffic.new(base), [])
 }
 
 test "a link is hidden under each of its addresses, in both spellings" {

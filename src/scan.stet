@@ -7,15 +7,21 @@ import ./linking { OutsideLink, add_links }
 import ./mirror { Mirror }
 import ./walk { steps_along }
 
-pub data Scan {
-  mirror: Mirror = Mirror.new(),
-  outside_links: List<OutsideLink> = [],  // those that weren't followed
+pub type Scan {
+  pub readonly mirror: Mirror,
+  pub readonly outside_links: List<OutsideLink> = [],  // those that weren't followed
   // What couldn't be read. A loop may be hiding behind any of these.
-  gaps: List<io.Error> = [],
+  pub readonly gaps: List<io.Error> = [],
   // The surveyed links on each address that was to be traced. It's only filled in if the survey is
   // incomplete, since otherwise `mirror` shows where an address goes.
   traced: Map<List<Text>, List<Int>> = Map(),
 }
+  // Only surveyed links are traced.
+  claim every _, links in @traced {
+    every link in links {
+      0 <= link < @mirror.edges.size and @mirror.edges[link].kind is not :subfolder
+    }
+  }
 
 pub fn Scan.links_traced(self, names: [Text]) -> [Int] { @traced.get(names) else [] }
 
@@ -78,18 +84,20 @@ fn read_once(root: Path, follow: Bool = false, to_trace: [List<Text>] = []) -> R
 
   has_lost_a_folder = inventory.snags.has_lost_a_folder
   if has_lost_a_folder or not found.is_complete() {
-    for names in to_trace {
-      found.traced[names] = trace_links(names, found.mirror, inventory)
-    }
+    for names in to_trace { found.trace(names, inventory) }
   }
 
   Reading { found, links: inventory.links, has_lost_a_folder }
 }
 
-// Follows an address on the disk, and returns the surveyed links that it passes through.
-fn trace_links(names: [Text], mirror: Mirror, inventory: Inventory) -> List<Int> {
-  steps_along(inventory.real_root, names).filter_map(((real_folder, name)) => {
-    edge = try mirror.edge_named(try inventory.folder_at(mirror, real_folder), name)
-    if mirror.edges[edge].is_link() { Int(edge) } else { none }
-  })
+// Follows an address on the disk, and notes the surveyed links that it passes through.
+fn Scan.trace(edit self, names: [Text], inventory: Inventory) {
+  var links = List<Int>()
+  for (real_folder, name) in steps_along(inventory.real_root, names) {
+    folder = inventory.folder_at(@mirror, real_folder) else continue
+    edge = @mirror.edge_named(folder, name) else continue
+    if @mirror.edges[edge].is_link() { links.push(edge) }
+  }
+
+  @traced[names] = links
 }

@@ -5,6 +5,9 @@ import ./fake_disk { make, rename }
 
 with Fs, Disk, FileInfo, FileControl = FakeDisk.new()
 
+// A complete scan, for the tests of other modules.
+pub fn scan_of(take mirror: Mirror) -> Scan { Scan { mirror } }
+
 // Lists the links, each with its target. A folder outside the mirror has its real path.
 fn Scan.links(self) -> List<Text> {
   @mirror.edges.filter(edge => edge.is_link()).map(edge => {
