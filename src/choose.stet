@@ -1,6 +1,7 @@
 // Chooses the links to exclude, so that few requests are affected, and then so that few links are.
 // Finding the very best choice is NP-hard (it's a minimum feedback arc set), so that's only done
 // for small regions. Every folder keeps a way in, and no kept link is excluded.
+import ./entrances { Entrances }
 import ./maze { Maze }
 import ./mirror { Mirror }
 import ./promises
@@ -32,8 +33,9 @@ fn propose(mirror: Mirror, regions: [Region], requests: [Int], is_kept: [Bool]) 
   // One request outweighs all the links together, so their number only settles ties.
   request_cost = mirror.link_count() + 1
   costs = requests.map(count => i128(count) * request_cost + 1)
-  var is_excluded = doomed_links(mirror, is_kept)
-  reserved = reserve_ways_in(mirror, is_kept, is_excluded, costs)
+  entrances = Entrances.new(mirror, is_kept)
+  var is_excluded = doomed_links(mirror, entrances)
+  reserved = reserve_ways_in(mirror, entrances, is_excluded, costs)
   components = mirror.graph_of(edge => not is_excluded[edge]).strongly_connected_components().labels
   var maze = Maze.new(mirror), ways_left = WaysLeft.new(mirror, is_excluded)
   for region in regions {

@@ -6,32 +6,42 @@
 import ./mirror { Mirror, top }
 
 pub type Entrances {
+  pub readonly is_fixed: List<Bool>,     // for each edge
   pub readonly is_entrance: List<Bool>,  // for each edge
   pub readonly needed: List<Int>,        // for each folder, how many have to come before it
+}
+
+// `is_kept` has a flag for each edge.
+pub fn Entrances.new(mirror: Mirror, is_kept: [Bool]) -> Entrances {
+  is_fixed = List.filled_by(mirror.edges.size, at => is_kept[at] or not mirror.edges[at].is_link())
+
+  // The start of the crawl counts as a fixed edge to the top.
+  var fixed_counts = List.filled(mirror.folder_count(), 0)
+  fixed_counts[top] = 1
+  for at, edge in mirror.edges {
+    if is_fixed[at] { fixed_counts[edge.to] += 1 }
+  }
+
+  is_entrance =
+    List.filled_by(mirror.edges.size, at => is_fixed[at] or fixed_counts[mirror.edges[at].to] == 0)
+  Entrances { is_fixed, is_entrance, needed: fixed_counts.map(count => max(count, 1)) }
+}
+
+// Finds the folders that can be entered, each after the entrances that it needs. It can be run many
+// times, and each run costs only as much as the folders that it comes to.
+pub type EntranceSearch {
+  needed: [Int],
   targets: List<List<Int>>,              // where the entrances lead from each folder
-  // The rest is about the latest search.
+  // The rest is about the latest run.
   pub readonly entered_from: List<Int>,  // for each folder that it entered
   arrivals: List<Int>,
   touched: List<Int> = [],
 }
 
-// `is_kept` has a flag for each edge.
-pub fn Entrances.new(mirror: Mirror, is_kept: [Bool]) -> Entrances {
-  // The start of the crawl counts as a fixed edge to the top.
-  var fixed_counts = List.filled(mirror.folder_count(), 0)
-  fixed_counts[top] = 1
-  for at, edge in mirror.edges {
-    if is_kept[at] or not edge.is_link() { fixed_counts[edge.to] += 1 }
-  }
-
-  is_entrance = List.filled_by(mirror.edges.size, at => {
-    is_kept[at] or not mirror.edges[at].is_link() or fixed_counts[mirror.edges[at].to] == 0
-  })
-
-  exits = mirror.exits(edge => is_entrance[edge])
-  Entrances {
-    is_entrance,
-    needed: fixed_counts.map(count => max(count, 1)),
+pub fn EntranceSearch.new(mirror: Mirror, entrances: Entrances) -> EntranceSearch {
+  exits = mirror.exits(edge => entrances.is_entrance[edge])
+  EntranceSearch {
+    needed: entrances.needed,
     targets: exits.map(edges => edges.map(edge => Int(mirror.edges[edge].to))),
     entered_from: List.filled(mirror.folder_count(), top),
     arrivals: List.filled(mirror.folder_count(), 0),
@@ -39,7 +49,7 @@ pub fn Entrances.new(mirror: Mirror, is_kept: [Bool]) -> Entrances {
 }
 
 // Enters every folder that it can, beginning with one arrival at each of `starts`.
-pub fn Entrances.search(edit self, starts: [Int], may_enter: fn(Int) -> Bool) {
+pub fn EntranceSearch.run(edit self, starts: [Int], may_enter: fn(Int) -> Bool) {
   for folder in @touched { @arrivals[folder] = 0 }
   @touched.clear()
 
@@ -56,4 +66,6 @@ pub fn Entrances.search(edit self, starts: [Int], may_enter: fn(Int) -> Bool) {
   }
 }
 
-pub fn Entrances.has_entered(self, folder: Int) -> Bool { @arrivals[folder] >= @needed[folder] }
+pub fn EntranceSearch.has_entered(self, folder: Int) -> Bool {
+  @arrivals[folder] >= @needed[folder]
+}

@@ -153,13 +153,6 @@ pub fn Mirror.path_of(self, edge: Int) -> List<Text> {
   names
 }
 
-// Whether an edge can be what first brings a crawler to a folder, once there's no loop. A subfolder
-// has to come after its parent, so a link is an entrance only to the top of a tree. This
-// supposes that no link is kept, and entrances.stet allows for those that are.
-pub fn Mirror.is_entrance(self, edge: Int) -> Bool {
-  not @edges[edge].is_link() or @parent_edges[@edges[edge].to] is none
-}
-
 // Lists the edges that leave each folder.
 pub fn Mirror.exits(self, is_wanted: fn(Int) -> Bool) -> List<List<Int>> {
   var exits = List.filled(@folder_count(), List<Int>())

@@ -5,7 +5,7 @@
 // another such folder that has to stay open, and those edges make a loop.
 import printf
 import system
-import ./entrances { Entrances }
+import ./entrances { EntranceSearch, Entrances }
 import ./maze { Maze }
 import ./mirror { Edge, Mirror, top }
 import ./promises {
@@ -41,9 +41,10 @@ pub fn leaves_no_choice(mirror: Mirror, is_kept: [Bool]) -> Bool {
 
   if mirror.outside_tops.is_empty() and not is_kept.has(true) { return false }
 
-  var entrances = Entrances.new(mirror, is_kept)
-  entrances.search([top], _ => true)
-  is_entered = List.filled_by(mirror.folder_count(), folder => entrances.has_entered(folder))
+  entrances = Entrances.new(mirror, is_kept)
+  var search = EntranceSearch.new(mirror, entrances)
+  search.run([top], _ => true)
+  is_entered = List.filled_by(mirror.folder_count(), folder => search.has_entered(folder))
   if not is_entered.has(false) { return false }
   if not passes_check(mirror, is_kept, is_entered) {
     panic("the search for entered folders failed its check")
@@ -60,6 +61,7 @@ pub fn leaves_no_choice(mirror: Mirror, is_kept: [Bool]) -> Bool {
   true
 }
 
+// This checks the search by entrances, so it decides for itself which edges are fixed.
 fn passes_check(mirror: Mirror, is_kept: [Bool], is_entered: [Bool]) -> Bool {
   require is_kept.size == mirror.edges.size, is_entered.size == mirror.folder_count()
   claim if result { is_closed(mirror, is_kept, is_entered) }
@@ -85,7 +87,8 @@ fn passes_check(mirror: Mirror, is_kept: [Bool], is_entered: [Bool]) -> Bool {
 // A folder may be lost to one choice and not to another, so this looks for one that's lost even to
 // a crawl that's aimed at it. There's none if each can be reached, but not all at once.
 fn top_to_name(mirror: Mirror) -> Int {
-  var is_reached = crawl(mirror, _ => true)
+  entrances = Entrances.new(mirror, mirror.no_edges())
+  var is_reached = crawl(mirror, entrances, _ => true)
 
   // A tree that's entered below its top is the cause, and the others only lie behind one.
   entered_trees = Set.of(
@@ -98,7 +101,7 @@ fn top_to_name(mirror: Mirror) -> Int {
     if is_reached[goal] { continue }
 
     // From a folder below the goal, every way to the goal is a loop.
-    aimed = crawl(mirror, folder => folder == goal or mirror.top_of(folder) != goal)
+    aimed = crawl(mirror, entrances, folder => folder == goal or mirror.top_of(folder) != goal)
     if not aimed[goal] { return goal }
     for folder, edit reached in is_reached { reached = reached or aimed[folder] }
   }
@@ -108,14 +111,14 @@ fn top_to_name(mirror: Mirror) -> Int {
 
 // Returns whether each folder is reached from the top, by opening links only where they make no
 // loop. Entrances go first, since they never stand in another link's way.
-fn crawl(mirror: Mirror, may_enter: fn(Size) -> Bool) -> List<Bool> {
+fn crawl(mirror: Mirror, entrances: Entrances, may_enter: fn(Size) -> Bool) -> List<Bool> {
   exits = mirror.exits(_ => true)
   var maze = Maze.new(mirror), is_reached = List.filled(mirror.folder_count(), false)
   var waiting = Deque<Int>(), folder: Size? = top
   while folder is some(from) {
     is_reached[from] = true
     for exit in exits[from] {
-      if mirror.is_entrance(exit) { waiting.push_front(exit) } else { waiting.push_back(exit) }
+      if entrances.is_entrance[exit] { waiting.push_front(exit) } else { waiting.push_back(exit) }
     }
 
     folder = none

@@ -1,55 +1,84 @@
 // What keeping a way in to every folder asks of the choice. No folder may be stranded.
-import ./entrances { Entrances }
+import ./entrances { EntranceSearch, Entrances }
 import ./mirror { Mirror, top }
 
-// Returns whether each edge is a link that every choice excludes. That's when entrances can't lead
-// to its own folder without passing its target, as with a link to a folder above it.
-pub fn doomed_links(mirror: Mirror, is_kept: [Bool]) -> List<Bool> {
-  dominators = mirror.graph_of(edge => mirror.is_entrance(edge)).dominators(top)
+// Returns whether each edge is a link that every choice excludes. That's when its own folder can't
+// be entered without its target, as with a link to a folder above it.
+//
+// Dominators tell that for all links at once, but suppose that one entrance is enough for any
+// folder. So they aren't shown the extra ones that a folder waits for. A link that they doom is
+// doomed, and one that they pass is only in doubt if an extra entrance may depend on its target.
+pub fn doomed_links(mirror: Mirror, entrances: Entrances) -> List<Bool> {
+  is_extra = extra_entrances(mirror, entrances)
+  dominators =
+    mirror.graph_of(edge => entrances.is_entrance[edge] and not is_extra[edge]).dominators(top)
   var is_doomed = mirror.edges.map(edge => dominators.dominates(edge.to, edge.from))
-  if is_kept.has(true) { doom_around_kept(mirror, is_kept, edit is_doomed) }
+  if not is_extra.has(true) { return is_doomed }
+
+  var search = EntranceSearch.new(mirror, entrances)
+  is_in_doubt = folders_before(is_extra, mirror, entrances, edit search)
+  components = mirror.graph_of(_ => true).strongly_connected_components().labels
+  var links_to = Map<Int, List<Int>>()
+  for at, edge in mirror.edges {
+    if entrances.is_fixed[at] or is_doomed[at] or not is_in_doubt[edge.to] { continue }
+    if components[edge.from] == components[edge.to] { links_to.get_or_insert(edge.to, []).push(at) }
+  }
+
+  // One search of its own region shows what can be entered without a target.
+  starts = region_starts(mirror, entrances, components)
+  for target, links in links_to {
+    region = components[target]
+    search.run(starts[region], folder => folder != target and components[folder] == region)
+    for link in links {
+      is_doomed[link] = not search.has_entered(mirror.edges[link].from)
+    }
+  }
+
   is_doomed
 }
 
-// Dominators don't know that a folder waits for every kept link to it. So for each target that a
-// kept link may depend on, this searches the target's region to see what can be entered without it.
-fn doom_around_kept(mirror: Mirror, is_kept: [Bool], edit is_doomed: [Bool]) {
-  components = mirror.graph_of(_ => true).strongly_connected_components().labels
-  var entrances = Entrances.new(mirror, is_kept)
-  is_before_kept = folders_before_kept(mirror, is_kept, edit entrances)
-  var starts = Map<u32, List<Int>>(), links_to = Map<Int, List<Int>>()
-  starts[components[top]] = [top]
+// Flags each fixed edge to a folder, apart from its first.
+fn extra_entrances(mirror: Mirror, entrances: Entrances) -> List<Bool> {
+  var is_extra = mirror.no_edges(), has_first = List.filled(mirror.folder_count(), false)
   for at, edge in mirror.edges {
-    if components[edge.from] != components[edge.to] {
-      if entrances.is_entrance[at] { starts.get_or_insert(components[edge.to], []).push(edge.to) }
-    } else if is_before_kept[edge.to] and edge.is_link() and not is_kept[at] and not is_doomed[at] {
-      links_to.get_or_insert(edge.to, []).push(at)
-    }
+    if entrances.is_fixed[at] { is_extra[at] = replace(edit has_first[edge.to], true) }
   }
 
-  for target, links in links_to {
-    region = components[target]
-    entrances.search(starts[region], folder => folder != target and components[folder] == region)
-    for link in links {
-      is_doomed[link] = not entrances.has_entered(mirror.edges[link].from)
-    }
-  }
+  is_extra
 }
 
-// Flags some folders that are enough to enter each one that holds a kept link.
-fn folders_before_kept(mirror: Mirror, is_kept: [Bool], edit entrances: Entrances) -> List<Bool> {
-  var holds_kept = List.filled(mirror.folder_count(), false)
+// Flags some folders that are enough to enter each one that holds a wanted edge.
+fn folders_before(
+  is_wanted: [Bool],
+  mirror: Mirror,
+  entrances: Entrances,
+  edit search: EntranceSearch,
+) -> List<Bool> {
+  var holds_wanted = List.filled(mirror.folder_count(), false)
   for at, edge in mirror.edges {
-    if is_kept[at] { holds_kept[edge.from] = true }
+    if is_wanted[at] { holds_wanted[edge.from] = true }
   }
 
-  entrances.search([top], _ => true)
+  search.run([top], _ => true)
   used = mirror.graph_of(at => {
     edge = mirror.edges[at]
-    is_kept[at] or not edge.is_link() or entrances.entered_from[edge.to] == edge.from
+    entrances.is_fixed[at] or search.entered_from[edge.to] == edge.from
   })
 
-  used.ancestors(holds_kept)
+  used.ancestors(holds_wanted)
+}
+
+// Where a crawl arrives in each component, once for each entrance from another.
+fn region_starts(mirror: Mirror, entrances: Entrances, components: [u32]) -> Map<u32, List<Int>> {
+  var starts = Map<u32, List<Int>>()
+  starts[components[top]] = [top]
+  for at, edge in mirror.edges {
+    if entrances.is_entrance[at] and components[edge.from] != components[edge.to] {
+      starts.get_or_insert(components[edge.to], []).push(edge.to)
+    }
+  }
+
+  starts
 }
 
 // How many edges still lead to each folder. With no loop, it's enough that each has one, since
@@ -81,7 +110,7 @@ pub fn WaysLeft.restore(edit self, link: Int) { @counts[@targets[link]] += 1 }
 // from a later folder may have to go, so the next is the one with the least cost at stake in those.
 pub fn reserve_ways_in(
   mirror: Mirror,
-  is_kept: [Bool],
+  entrances: Entrances,
   is_doomed: [Bool],
   costs: [i128],
 ) -> Set<Int> {
@@ -94,7 +123,6 @@ pub fn reserve_ways_in(
     if not is_doomed[at] { at_stake[edge.to] += costs[at] }
   }
 
-  entrances = Entrances.new(mirror, is_kept)
   var arrived_by = List.filled(mirror.folder_count(), List<Int>())
   var is_placed = List.filled(mirror.folder_count(), false)
   var ready = Heap.of([Turn { component: 0, at_stake: 0, folder: top }], goes_before)

@@ -2,8 +2,9 @@ import ./samples { disks, flags_of, good_choices, links_named, mirror_of }
 
 fn doomed_by_keeping(lines: [Str], names: [Str]) -> List<Text> {
   mirror = mirror_of(lines)
+  entrances = Entrances.new(mirror, links_named(mirror, names))
   var doomed = List<Text>()
-  for edge, is_doomed in doomed_links(mirror, links_named(mirror, names)) {
+  for edge, is_doomed in doomed_links(mirror, entrances) {
     if is_doomed { doomed.push(mirror.edges[edge].name) }
   }
 
@@ -29,6 +30,7 @@ test "the doomed links are those that every choice excludes, whatever is kept" {
     sparing = choices.filter(choice => (choice & kept) == 0)
     var in_all = sparing.first() else continue
     for choice in sparing { in_all &= choice }
-    expect doomed_links(mirror, flags_of(mirror, kept)) == flags_of(mirror, in_all)
+    entrances = Entrances.new(mirror, flags_of(mirror, kept))
+    expect doomed_links(mirror, entrances) == flags_of(mirror, in_all)
   }
 }
