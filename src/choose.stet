@@ -1,13 +1,15 @@
 // Chooses the links to exclude, so that few requests are affected, and then so that few links are.
 // Finding the very best choice is NP-hard (it's a minimum feedback arc set), so that's only done
 // for small regions. Every folder keeps a way in, and no kept link is excluded.
+import ./doomed { doomed_links }
 import ./entrances { Entrances }
 import ./maze { Maze }
 import ./mirror { Mirror }
 import ./promises
 import ./regions { Region }
+import ./reserve { reserve_ways_in }
 import ./stranded { refuse_if_stranded }
-import ./ways_in { WaysLeft, doomed_links, reserve_ways_in }
+import ./ways_left { WaysLeft }
 
 // Trying every choice among this many links takes about a millisecond at worst.
 const max_exact_links = 12
