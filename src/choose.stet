@@ -32,38 +32,34 @@ pub fn choose(mirror: Mirror, regions: [Region], requests: [Int], is_kept: [Bool
 }
 
 fn propose(mirror: Mirror, regions: [Region], requests: [Int], is_kept: [Bool]) -> List<Bool> {
-  // One request outweighs all the links together, so their number only settles ties.
-  request_cost = mirror.link_count() + 1
-  costs = requests.map(count => i128(count) * request_cost + 1)
+  costs = costs_of(mirror, requests)
   entrances = Entrances.new(mirror, is_kept)
-  var is_excluded = doomed_links(mirror, entrances)
-  reserved = reserve_ways_in(mirror, entrances, is_excluded, costs)
-  components = mirror.graph_of(edge => not is_excluded[edge]).strongly_connected_components().labels
-  var maze = Maze.new(mirror), ways_left = WaysLeft.new(mirror, is_excluded)
+  is_doomed = doomed_links(mirror, entrances)
+  reserved = reserve_ways_in(mirror, entrances, is_doomed, costs)
+  is_on_a_loop = edges_on_loops(mirror, is_doomed)
+
+  // A doomed link goes however popular it is.
+  var is_excluded = copy is_doomed
+  var maze = Maze.new(mirror), ways_left = WaysLeft.new(mirror, is_doomed)
   for region in regions {
-    // A doomed link goes however popular it is, and a last way in stays however little it's used.
-    var candidates = List<Int>()
+    // A kept link or a last way in stays, however little it's used.
+    var undecided = List<Int>()
     for link in region.links {
-      if is_excluded[link] { continue }
-      if is_kept[link] or ways_left.is_last(link) { maze.open(link) } else { candidates.push(link) }
+      if is_doomed[link] { continue }
+      if is_kept[link] or ways_left.is_last(link) { maze.open(link) } else { undecided.push(link) }
     }
 
-    candidates.sort_by(link => -costs[link])
+    undecided.sort_by(link => -costs[link])
 
-    // The heuristic knows nothing of ways in, so it works around the reserved ones.
-    spared = candidates.filter(link => reserved.has(link))
-    others = candidates.filter(link => not reserved.has(link))
-    for link in spared { maze.open(link) }
-    var excluded = cheap_exclusions(edit maze, others, costs)
-    for link in reverse spared { maze.close(link) }
-
-    // A link whose loops all went with the doomed ones leaves nothing to choose.
-    candidates.retain(
-      link => components[mirror.edges[link].from] == components[mirror.edges[link].to]
-    )
-    if candidates.size <= max_exact_links {
+    // A link whose loops all went with the doomed ones is never excluded, so the exact search
+    // leaves it out, and it doesn't count toward the limit. The heuristic still gets it. An open
+    // link affects which of several loops the maze finds first, so leaving it out there too would
+    // change some mirrors' choices.
+    contested = undecided.filter(link => is_on_a_loop[link])
+    var excluded = cheap_exclusions_around(reserved, edit maze, undecided, costs)
+    if contested.size <= max_exact_links {
       budget = total_cost(excluded, costs)
-      if cheapest_below(budget, edit maze, edit ways_left, candidates, costs) is some(better) {
+      if cheapest_below(budget, edit maze, edit ways_left, contested, costs) is some(better) {
         excluded = better
       }
     }
@@ -72,6 +68,37 @@ fn propose(mirror: Mirror, regions: [Region], requests: [Int], is_kept: [Bool]) 
   }
 
   is_excluded
+}
+
+// What it costs to exclude each edge. One request outweighs all the links together, so their number
+// only settles ties.
+fn costs_of(mirror: Mirror, requests: [Int]) -> List<i128> {
+  request_cost = mirror.link_count() + 1
+  requests.map(count => i128(count) * request_cost + 1)
+}
+
+// Returns whether each edge that isn't doomed is on a loop of such edges.
+fn edges_on_loops(mirror: Mirror, is_doomed: [Bool]) -> List<Bool> {
+  components = mirror.graph_of(edge => not is_doomed[edge]).strongly_connected_components().labels
+  mirror.edges.map(edge => components[edge.from] == components[edge.to])
+}
+
+// The heuristic knows nothing of ways in, so the reserved ones are held open while it chooses among
+// the other `links`.
+fn cheap_exclusions_around(
+  reserved: Set<Int>,
+  edit maze: Maze,
+  links: [Int],
+  costs: [i128],
+) -> List<Int> {
+  held_open = links.filter(link => reserved.has(link))
+  for link in held_open { maze.open(link) }
+  excluded = cheap_exclusions(edit maze, links.filter(link => not reserved.has(link)), costs)
+
+  // The maze looks for a link to close among a folder's latest first. In the other order, a folder
+  // with thousands of reserved links would take time that grows with their square.
+  for link in reverse held_open { maze.close(link) }
+  excluded
 }
 
 // The local-ratio method of Demetrescu and Finocchi. The links are opened one by one. Each loop
@@ -120,20 +147,20 @@ fn cheapest_below(
   if budget <= 0 { return none }
   link = links.first() else return []
 
-  var if_kept: List<Int>? = none
+  var if_open: List<Int>? = none
   if maze.loop_through(link) is none {
     maze.open(link)
-    if_kept = cheapest_below(budget, edit maze, edit ways_left, links[1..], costs)
+    if_open = cheapest_below(budget, edit maze, edit ways_left, links[1..], costs)
     maze.close(link)
   }
 
-  if ways_left.is_last(link) { return if_kept }
+  if ways_left.is_last(link) { return if_open }
 
-  to_beat = if if_kept is some(excluded) { total_cost(excluded, costs) } else { budget }
+  to_beat = if if_open is some(excluded) { total_cost(excluded, costs) } else { budget }
   ways_left.exclude(link)
   if_excluded = cheapest_below(to_beat - costs[link], edit maze, edit ways_left, links[1..], costs)
   ways_left.restore(link)
-  var others = if_excluded else return if_kept
+  var others = if_excluded else return if_open
   others.push(link)
   others
 }

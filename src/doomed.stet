@@ -1,5 +1,4 @@
-// The links that have to go, whichever others do. It supposes that some choice
-// reaches every folder.
+// The links that have to go, whichever others do. It supposes that there is a choice at all.
 import ./entrances { EntranceSearch, Entrances }
 import ./mirror { Mirror, top }
 

@@ -1,5 +1,5 @@
-// Reserves a way in to each outside tree, for the heuristic to leave open. It supposes that some
-// choice reaches every folder.
+// Reserves a way in to each outside tree, for the heuristic to leave open. It supposes that there
+// is a choice at all.
 import ./entrances { Entrances }
 import ./mirror { Mirror, top }
 

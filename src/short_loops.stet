@@ -10,7 +10,7 @@ pub type ShortLoops {
   // For each folder, the edges within its region.
   ways_in: List<List<Int>>,
   ways_out: List<List<Int>>,
-  ways_left: List<Int>,    // how many lead in from folders that remain, or 0 if it's removed
+  in_degrees: List<Int>,   // how many lead in from folders that remain, or 0 if it's removed
   next_edges: List<Int?>,  // toward the goal, during a search
 }
 
@@ -24,7 +24,7 @@ pub fn ShortLoops.new(mirror: Mirror, labels: [u32]) -> ShortLoops {
 
   ShortLoops {
     edges: mirror.edges,
-    ways_left: ways_in.map(edges => Int(edges.size)),
+    in_degrees: ways_in.map(edges => Int(edges.size)),
     ways_in,
     ways_out: mirror.exits(edge => is_inner[edge]),
     next_edges: List.filled(mirror.folder_count(), none),
@@ -41,8 +41,8 @@ pub fn ShortLoops.shortest(edit self, links: [Int], take known: List<Int>) -> Li
   targets = links.map(link => @edges[link].to).sorted_by(folder => -@ways_in[folder].size)
   for target in targets {
     if fewest == 1 { break }
-    if @ways_left[target] == 0 { continue }
-    if @loop_through(target, fewest - 1) is some(shorter) {
+    if @in_degrees[target] == 0 { continue }
+    if @shortest_at(target, fewest - 1) is some(shorter) {
       fewest = @link_count(shorter)
       best = shorter
     }
@@ -58,7 +58,7 @@ fn ShortLoops.link_count(self, walk: [Int]) -> Int { walk.count(edge => @edges[e
 
 // Returns a loop through `goal` with the fewest links, if that's at most `max_links`. It searches
 // backward, since few folders lie above one, however many lie below.
-fn ShortLoops.loop_through(edit self, goal: Int, max_links: Int) -> List<Int>? {
+fn ShortLoops.shortest_at(edit self, goal: Int, max_links: Int) -> List<Int>? {
   var reached: List<Int> = [goal], finished = 0
   if @parent_edge(goal) is some(edge) { @go_back(edge, edit reached) }
   for _ in 0..max_links {
@@ -89,7 +89,7 @@ fn ShortLoops.go_back(edit self, by_edge: Int, edit reached: List<Int>) {
   var edge = by_edge
   loop {
     folder = @edges[edge].from
-    if @ways_left[folder] == 0 or @next_edges[folder] is not none { return }
+    if @in_degrees[folder] == 0 or @next_edges[folder] is not none { return }
     @next_edges[folder] = edge
     reached.push(folder)
     edge = @parent_edge(folder) else return
@@ -103,14 +103,14 @@ fn ShortLoops.parent_edge(self, folder: Int) -> Int? {
 }
 
 fn ShortLoops.remove(edit self, folder: Int) {
-  @ways_left[folder] = 0
+  @in_degrees[folder] = 0
   var removed: List<Int> = [folder]
   while removed.pop() is some(from) {
     for edge in @ways_out[from] {
       to = @edges[edge].to
-      if @ways_left[to] == 0 { continue }
-      @ways_left[to] -= 1
-      if @ways_left[to] == 0 { removed.push(to) }
+      if @in_degrees[to] == 0 { continue }
+      @in_degrees[to] -= 1
+      if @in_degrees[to] == 0 { removed.push(to) }
     }
   }
 }
