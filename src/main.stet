@@ -4,14 +4,14 @@ import cli
 import io
 import system
 import ./address
+import ./counts { read_counts, try_opening }
 import ./keep { KeptAddress, kept_links, read_kept }
-import ./mirror { Mirror }
 import ./promises { has_a_choice, has_loop, none_excluded }
 import ./report { Style, report }
 import ./robots { robots_txt }
 import ./scan { Scan, scan }
 import ./survey { Survey }
-import ./traffic { BadLine, Traffic }
+import ./traffic { Traffic }
 
 // Finds the folder links that let a crawler go around a mirror forever, and picks a few to hide.
 // Exits with 0 if there's no loop, 1 if there is, and 2 on an error. With or without loops, it
@@ -31,12 +31,6 @@ Options is cli.Cli {
   mirror as "MIRROR", counts as "--counts FILE", base as "--base ADDRESS", keep as "--keep ADDRESS"
 }
 
-data BadCounts { source: LogLine, line_number: Int, problem: BadLine }
-
-BadCounts is Shown {
-  fn text(self) -> LogLine { "line {@line_number} of {@source}: {@problem.message}" }
-}
-
 table Outcome | exit_code: u8 {
   no_loops    | 0
   loops       | 1
@@ -47,40 +41,6 @@ table Outcome | exit_code: u8 {
 fn outcome_of(survey: Survey) -> Outcome {
   if not survey.scan.is_complete() { return :incomplete }
   if survey.regions.is_empty() { :no_loops } else { :loops }
-}
-
-// Fails if a file can't be opened. None is left open, since there may be more than Linux allows. A
-// pipe isn't tried, since closing it would cut its writer off.
-fn try_opening(files: [cli.FileOrDash]) {
-  for file in files {
-    path = file.path() else continue
-    if io.stat(path)?.kind is none | some(:file | :folder) { _ = io.reader(path) }
-  }
-}
-
-fn read_counts(files: [cli.FileOrDash], mirror: Mirror, edit traffic: Traffic) {
-  // Standard input is read once, however often it's named.
-  var sources = List<Path?>(), has_stdin = false
-  for file in files {
-    if file.path() is none and replace(edit has_stdin, true) { continue }
-    sources.push(file.path())
-  }
-
-  for path in sources {
-    source: LogLine = match path {
-      _ if sources.size == 1 => "the counts"
-      some(file) => "{file}"
-      none => "standard input"
-    }
-
-    var line_number = 0
-    io.reader_or_stdin(path).each_line(line => {
-      line_number += 1
-      traffic.add_line(mirror, line) catch problem {
-        fail BadCounts { source, line_number, problem }
-      }
-    })
-  }
 }
 
 fn name_gaps(gaps: [io.Error]) {

@@ -147,3 +147,9 @@ pub fn good_choices(mirror: Mirror) -> List<Int> {
       and reaches_all(mirror, edge => not is_excluded[edge])
   })
 }
+
+// Two folders that link to each other, and an alias. Edges 0 and 1 are folders, and 2 to 4 are
+// links.
+pub fn aliased_pair() -> Mirror {
+  mirror_of(["a", "b", "a/to-b -> /b", "b/to-a -> /a", "alias -> /a"])
+}

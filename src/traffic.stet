@@ -5,11 +5,6 @@ import ./promises { Walk, is_crawl }
 
 part proofs/traffic
 
-pub table BadLine | message: LogLine {
-  no_count        | "expected a count and then an address, as in \"12 /latest/app.tar\""
-  too_many        | "the counts add up to more than 2^63 - 1"
-}
-
 pub data AddressCount { address: Text, count: Int }
 
 // The requests that pass through one link.
@@ -41,19 +36,14 @@ pub spec fn Traffic.requests_through(self, link: Int) -> Int {
 
 pub fn Traffic.new(take base: List<Text>) -> Traffic { Traffic { base } }
 
-// Takes a line such as "  12 /latest/app.tar", which is what `uniq -c` prints. Anyone can put
-// nonsense in a log, so an address that makes no sense is counted as elsewhere, and isn't an error.
-pub fn Traffic.add_line(edit self, mirror: Mirror, line: [u8]) {
-  text = line.trim()
-  if text.is_empty() or text.starts_with("#") { return }
+pub fn Traffic.has_room_for(self, count: Int) -> Bool { @total.checked_add(count) is not none }
 
-  count_end = text.find_where(byte => byte.is_space()) else text.size
-  digits = text[..count_end]
-  if not digits.all(byte => byte.is_digit()) { fail BadLine.no_count }
-  count = digits.to_int() else fail BadLine.too_many
-  @total = @total.checked_add(count) else fail BadLine.too_many
+// Adds `count` requests for an address, which is none if it made no sense.
+pub fn Traffic.tally(edit self, mirror: Mirror, logged: Address?, count: Int) {
+  require count >= 0, @has_room_for(count)
 
-  if address.parse_logged(text[count_end..]) is some(asked) and asked.is_under(@base) {
+  @total += count
+  if logged is some(asked) and asked.is_under(@base) {
     @add(mirror, asked, count)
   } else {
     @elsewhere += count
