@@ -5,13 +5,16 @@ import io
 import system
 import ./address
 import ./counts { read_counts, try_opening }
-import ./keep { KeptAddress, kept_links, read_kept }
+import ./keep { kept_links, read_kept }
 import ./promises { has_a_choice, has_loop, none_excluded }
 import ./report { Style, report }
 import ./robots { robots_txt }
-import ./scan { Scan, scan }
+import ./scan { scan }
 import ./survey { Survey }
 import ./traffic { Traffic }
+import ./warnings {
+  deserves_warning, name_gaps, name_outside_links, warn_about_base, warn_about_idle_keeps,
+}
 
 // Finds the folder links that let a crawler go around a mirror forever, and picks a few to hide.
 // Exits with 0 if there's no loop, 1 if there is, and 2 on an error. With or without loops, it
@@ -41,40 +44,6 @@ table Outcome | exit_code: u8 {
 fn outcome_of(survey: Survey) -> Outcome {
   if not survey.scan.is_complete() { return :incomplete }
   if survey.regions.is_empty() { :no_loops } else { :loops }
-}
-
-fn name_gaps(gaps: [io.Error]) {
-  for gap in gaps { io.print_error("linktraps: not surveyed: {gap}") }
-}
-
-fn name_outside_links(survey: Survey) {
-  for link in survey.scan.outside_links {
-    place = survey.address_of(link.path)
-    io.print_error("linktraps: not surveyed: {place} leads out of the mirror")
-  }
-}
-
-fn warn_about_idle_keeps(found: Scan, kept: [KeptAddress]) {
-  for each in kept {
-    if each.passes_no_link(found) {
-      warning = system.unquoted_line("warning: {each.typed} passes through no folder link")
-      io.print_error("linktraps: {warning}")
-    }
-  }
-}
-
-fn warn_about_base() {
-  io.print_error(
-    "linktraps: warning: no request passes through a folder link, so the counts didn't affect the choice: check --base"
-  )
-}
-
-spec fn deserves_warning(survey: Survey) -> Bool {
-  survey.traffic.total > 0
-    and (any is_excluded in survey.is_excluded { is_excluded })
-    and every link in 0..survey.scan.mirror.edges.size {
-      survey.traffic.requests_through(link) == 0
-    }
 }
 
 fn run(options: Options, take base: List<Text>) -> Outcome {
