@@ -85,6 +85,17 @@ fn run(options: Options, take base: List<Text>) -> Outcome {
     }
   }
 
+  // This is a step toward main's claims on the exit code.
+  claim if succeeds {
+    every scan(_, _, _) returned found {
+      result is not :failed
+        and (result is :incomplete)
+          == not (found.gaps.is_empty() and found.outside_links.is_empty())
+        and (result is :incomplete
+          or (result is :loops) == has_loop(found.mirror.edges, none_excluded(found.mirror.edges)))
+    }
+  }
+
   // The warning is given exactly when it's deserved and there's no error, and it comes last.
   claim (warn_about_base called)
     == (succeeds and any Survey.new(_, _, _) returned survey { deserves_warning(survey) })
