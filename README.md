@@ -145,8 +145,8 @@ what's behind those links. An unreadable place outside is named by its real path
 - Little-used wins over few. Any number of unused links is excluded sooner than one link that has a
   single request.
 - The choice is the best there is where a region has up to 12 links to choose among. Links that have to
-  stay or have to go aren't among the 12. A larger region gets a heuristic. On small random mirrors,
-  that missed the best choice 4% of the time, and at worst it affected three times as many requests.
+  stay or have to go aren't among the 12. A larger region gets a heuristic, which may miss the best.
+  In a trial on small random mirrors, 4% missed it, and the worst affected three times as many requests.
 - A link to its own folder or to one above it is always excluded, however popular it is. So with the
   usual `ubuntu -> .`, an address through that link can't be kept, and is always hidden from crawlers.
 - A real folder counts as reachable even if the server doesn't list it. nginx and Apache usually leave

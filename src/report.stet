@@ -38,6 +38,7 @@ fn report_parts(survey: Survey, style: Style) -> List<Text> {
   var parts: List<Text> = [summary(survey)]
   if style.has_counts { parts.push(traffic_summary(survey)) }
   for at, region in survey.regions {
+    // Each region so far has its heading, and a line for each of its exclusions.
     invariant every done in 0..at {
       parts.has(region_heading(survey, done + 1, survey.regions[done]))
     }
